@@ -1,0 +1,61 @@
+// Exact chances, and how they're read and shown.
+import big { Nat }
+
+// Something happens in `ways` of `out_of` equally likely cases. The fraction isn't reduced, so
+// compare two with `compare`, and not with `==`.
+pub data Chance { ways: Nat, out_of: Nat } where not out_of.is_zero() and ways.compare(out_of) <= 0
+
+// Returns the fraction in its lowest terms, or none if it isn't from 0 to 1.
+fn in_lowest_terms(ways: Nat, out_of: Nat) -> Chance? {
+  if out_of.is_zero() or ways.compare(out_of) > 0 { return none }
+  common = ways.gcd(out_of)
+  Chance { ways: quotient(ways, common), out_of: quotient(out_of, common) }
+}
+
+fn quotient(dividend: Nat, divisor: Nat) -> Nat {
+  (dividend.div_rem(divisor) else panic("the divisor isn't zero")).quotient
+}
+
+// Reads a decimal (0.125), a percentage (12.5%) or a fraction (1/8), and rounds nothing.
+pub fn parse(text: Str) -> Chance? {
+  if text.cut('/') is (above, some(below)) {
+    return in_lowest_terms(try Nat.parse_decimal(above), try Nat.parse_decimal(below))
+  }
+
+  percentage = text.strip_suffix("%")
+  (whole, after_point) = (percentage else text).cut('.')
+  decimals = after_point else ""
+  places = decimals.size + if percentage is none { 0 } else { 2 }
+  in_lowest_terms(try Nat.parse_decimal("{whole}{decimals}"), Nat.from_u64(10).pow(places))
+}
+
+// The number of cases in which it happens, or else in which it doesn't.
+pub fn Chance.ways_that(self, happens: Bool) -> Nat {
+  claim result.value() == if happens { @ways.value() } else { @out_of.value() - @ways.value() }
+
+  if happens { return @ways }
+  @out_of.checked_sub(@ways) else panic("a chance is at most one")
+}
+
+// Returns -1, 0 or 1, as this chance is less than, equal to or greater than the other.
+pub fn Chance.compare(self, other: Chance) -> Int {
+  @ways.mul(other.out_of).compare(other.ways.mul(@out_of))
+}
+
+// The exact chance in its lowest terms, such as 1/8, 0 or 1.
+pub fn Chance.fraction(self) -> Text {
+  Chance { ways, out_of } = in_lowest_terms(@ways, @out_of) else panic("a chance is from 0 to 1")
+  if out_of == Nat.from_u64(1) { "{ways}" } else { "{ways}/{out_of}" }
+}
+
+// The nearest hundredth of a percent. Only what's certain is shown as 100.00%, and only what's
+// impossible as 0.00%.
+pub fn Chance.percentage(self) -> Text {
+  scaled = @ways.to_integer().mul_int(10_000)
+  hundredths = scaled.div_rounded(@out_of.to_integer(), :half_up)?.to_int()
+    else panic("a chance is from 0 to 1")
+
+  if hundredths == 0 and not @ways.is_zero() { return "<0.01%" }
+  if hundredths == 10_000 and @ways != @out_of { return ">99.99%" }
+  "{hundredths / 100}.{(hundredths % 100).zero_pad(2)}%"
+}

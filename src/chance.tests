@@ -1,0 +1,38 @@
+fn read(text: Str) -> Chance { parse(text) else panic("{text} is a chance") }
+
+test "a decimal, a percentage and a fraction are read exactly" {
+  expect read(each("0.125", ".125", "0.12500", "12.5%", "1/8", "3/24")).fraction() == "1/8"
+  expect read(each("0", "0.0", "0%", "0/7")).fraction() == "0"
+  expect read(each("1", "1.000", "100%", "7/7")).fraction() == "1"
+  expect read("0.33333333333333333333").fraction() == "33333333333333333333/100000000000000000000"
+}
+
+test "what isn't from 0 to 1 is refused" {
+  expect parse(each("1.0001", "5", "101%", "3/2", "-0.1", "1/0", "0/0")) is none
+}
+
+test "what isn't a number is refused" {
+  expect parse(each("", ".", "%", "/", "1/", "0.1.2", "0,1", "1/2%", "1/2/3", "1e-3", "é")) is none
+}
+
+test "any text is read or refused" (text: Text) { _ = parse(text) }
+
+test "a percentage is rounded to the nearest hundredth" {
+  expect read("1/3").percentage() == "33.33%"
+  expect read("2/3").percentage() == "66.67%"
+  expect read("0.005%").percentage() == "0.01%"
+  expect read("5.05%").percentage() == "5.05%"
+}
+
+test "rounding never makes something look certain or impossible" {
+  expect read("0").percentage() == "0.00%"
+  expect read("0.004%").percentage() == "<0.01%"
+  expect read("99.995%").percentage() == ">99.99%"
+  expect read("1").percentage() == "100.00%"
+}
+
+test "chances compare by their value" {
+  expect read("1/3").compare(read("0.33333333333333333333")) == 1
+  expect read("2/7").compare(read("1/3")) == -1
+  expect Chance { ways: Nat.from_u64(2), out_of: Nat.from_u64(4) }.compare(read("1/2")) == 0
+}
