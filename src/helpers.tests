@@ -1,0 +1,13 @@
+// Builds the values that several modules' tests need.
+import ./clock { Time }
+
+pub fn at(text: Str) -> Time { Time.read(text) else panic("{text} is a time") }
+
+// A night from 23:00, with the urgent and routine chances for each quarter hour, as in "0,1/2".
+pub fn night_csv(chances: [Text]) -> Text {
+  var text = "time,urgent,routine\n"
+  for offset, both in chances { text.add("{at("23:00").plus_quarters(offset)},{both}\n") }
+  text
+}
+
+pub fn repeated(count: Size, chances: Text) -> List<Text> { List.filled(count, chances) }
