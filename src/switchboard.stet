@@ -1,0 +1,83 @@
+// Decides when each call is put through to the physician on duty.
+import ./clock { Minutes, minutes_per_quarter }
+
+// The calls that come in during one quarter hour.
+pub data Calls { urgent: Bool, routine: Bool }
+
+// What the switchboard does with routine calls in one quarter hour. A round is at the very start of
+// its quarter hour, so a call that comes in during that one has missed it.
+pub type Routing = put_through | hold | round
+
+// How many calls of each kind are put through in a quarter hour, and how many are held after it.
+pub data Dispatch { urgent: Size, routine: Size, held: Size }
+
+pub fn dispatch(held: Size, calls: Calls, routing: Routing) -> Dispatch {
+  // An urgent call is never delayed, whatever the plan.
+  claim result.urgent == if calls.urgent { 1 } else { 0 }
+
+  // No routine call is lost or made up.
+  claim result.routine + result.held == held + if calls.routine { 1 } else { 0 }
+
+  // A round leaves no earlier call behind, and without rounds nothing is held.
+  claim if routing == :round { result.routine == held }
+  claim if routing == :put_through { result.held == 0 }
+
+  urgent = if calls.urgent { 1 } else { 0 }
+  routine = if calls.routine { 1 } else { 0 }
+  match routing {
+    :put_through => Dispatch { urgent, routine: held + routine, held: 0 }
+    :hold => Dispatch { urgent, routine: 0, held: held + routine }
+    :round => Dispatch { urgent, routine: held, held: routine }
+  }
+}
+
+// The routing for each quarter hour of a night. Calls that are still held when the night ends are
+// put through then.
+pub type Plan { pub readonly routings: List<Routing>, pub readonly limit: Minutes }
+  // No routine call waits beyond the limit.
+  claim every offset in 0..@routings.size { longest_wait(@routings, offset) <= @limit }
+
+// The minutes that a routine call waits, if it comes at the very start of this quarter hour.
+pub spec fn longest_wait(routings: [Routing], offset: Int) -> Int {
+  if routings.get(offset) == :put_through { return 0 }
+  (next_release(routings, offset + 1) - offset) * minutes_per_quarter
+}
+
+// The first offset, from this one on, at which held calls are put through.
+pub spec fn next_release(routings: [Routing], offset: Int) -> Int {
+  decreases routings.size - offset
+
+  if routings.get(offset) == :hold { next_release(routings, offset + 1) } else { offset }
+}
+
+pub fn Plan.without_rounds(quarters: Size, limit: Minutes) -> Plan {
+  claim result.limit == limit and result.routings.size == quarters
+  claim every routing in result.routings { routing == :put_through }
+
+  Plan { routings: List.filled(quarters, Routing.put_through), limit }
+}
+
+// A stretch with no round, between two offsets, that's longer than the limit.
+pub data LongWait { from: Size, until: Size }
+
+// Holds routine calls for rounds at these offsets, which may be in any order.
+pub fn Plan.with_rounds(quarters: Size, rounds: [Size], limit: Minutes) -> Plan {
+  claim if succeeds { result.limit == limit and result.routings.size == quarters }
+  claim if succeeds {
+    every offset, routing in result.routings {
+      routing == if rounds.has(offset) { :round } else { :hold }
+    }
+  }
+
+  routings = List.filled_by(quarters, offset => {
+    if rounds.has(offset) { Routing.round } else { Routing.hold }
+  })
+
+  for from in 0..quarters {
+    var until = from + 1
+    while until < quarters and routings[until] == :hold { until += 1 }
+    if (until - from) * minutes_per_quarter > limit { fail LongWait { from, until } }
+  }
+
+  Plan { routings, limit }
+}
