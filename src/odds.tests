@@ -1,0 +1,101 @@
+import ./helpers { night_csv, repeated }
+import ./model { Physician, Quarter, Sketch, Ward }
+import ./night
+import ./shift { Duty, Handling }
+import ./switchboard { Plan }
+
+// One physician all night, who loses just the quarter hour of each call.
+fn simple_shift(chances: [Text]) -> Shift {
+  Shift {
+    night: night.parse(night_csv(chances)),
+    plan: Plan.without_rounds(chances.size, 0),
+    handling: Handling { urgent: 5, routine: 5, settle: 5, handover: 0 },
+    duty: :all_night,
+  }
+}
+
+test "the longest rest is like the longest run of heads in four tosses" {
+  rests = longest_rests(simple_shift(repeated(4, "1/2,0")))
+  expect rests.map(rest => rest.fraction()) == ["1/16", "7/16", "5/16", "1/8", "1/16"]
+}
+
+test "four hours in a four-hour night take sixteen quiet quarter hours" {
+  expect chance_of_rest(simple_shift(repeated(16, "1/2,1/3")), 16).fraction() == "1/{3.pow(16)}"
+}
+
+test "a goal that's longer than the night is never met" {
+  expect chance_of_rest(simple_shift(repeated(4, "0,0")), 5).fraction() == "0"
+}
+
+test "the chances total exactly one, far beyond what an Int holds" {
+  rests = longest_rests(simple_shift(repeated(32, "0.0371,1/7")))
+  var total = Nat.zero()
+  for rest in rests { total = total.add(rest.ways) }
+  expect rests.all(rest => rest.out_of == total) and total.bit_length() > 500
+}
+
+fn shift_of(ward: Ward, duty: Duty) -> Shift {
+  size = ward.quarters.size
+  var rounds = List<Size>()
+  for offset, quarter in ward.quarters {
+    if quarter.has_round { rounds.push(offset) }
+  }
+
+  Shift {
+    night: night.parse(night_csv(ward.quarters.map(each => "{each.urgent}/3,{each.routine}/3"))),
+    plan: if ward.holds_calls {
+      Plan.with_rounds(size, rounds, 1440)
+    } else {
+      Plan.without_rounds(size, 0)
+    },
+    handling: Handling {
+      urgent: ward.urgent_minutes,
+      routine: ward.routine_minutes,
+      settle: ward.settle_minutes,
+      handover: ward.handover_minutes,
+    },
+    duty,
+  }
+}
+
+fn fraction(ways: Int, out_of: Int) -> Text {
+  Chance { ways: Nat.from_u64(u64(ways)), out_of: Nat.from_u64(u64(out_of)) }.fraction()
+}
+
+fn expect_same_odds(ward: Ward, physician: Physician, duty: Duty) {
+  model.Odds { ways_by_quarters, out_of } = ward.odds(physician)
+  shift = shift_of(ward, duty)
+  expect longest_rests(shift).map(rest => rest.fraction())
+    == ways_by_quarters.map(ways => fraction(ways, out_of))
+  for goal in 1..=ways_by_quarters.size {
+    expect chance_of_rest(shift, goal).fraction()
+      == fraction(ways_by_quarters[goal..].sum(), out_of)
+  }
+}
+
+fn expect_same_odds_for_all(ward: Ward, handover: Size) {
+  expect_same_odds(ward, :alone, :all_night)
+  expect_same_odds(ward, :first(handover), :until(handover))
+  expect_same_odds(ward, :second(handover), :from(handover))
+}
+
+test "the odds match a list of every possible night" (sketch: Sketch, position: u8) {
+  expect_same_odds_for_all(sketch.ward(), 1 + Int(position) % (sketch.size - 1))
+}
+
+test "the odds match that list when any quarter hour may have both calls" {
+  ward = Ward {
+    quarters: List.filled_by(6, offset => Quarter {
+      urgent: 1,
+      routine: 2,
+      has_round: offset == 3,
+    }),
+    holds_calls: each(false, true),
+    urgent_minutes: 17,
+    routine_minutes: 4,
+    settle_minutes: 8,
+    handover_minutes: 3,
+  }
+
+  expect_same_odds_for_all(ward, each(2, 3, 4))
+}
