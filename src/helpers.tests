@@ -1,5 +1,8 @@
 // Builds the values that several modules' tests need.
 import ./clock { Time }
+import ./night
+import ./shift { Handling, Shift }
+import ./switchboard { Plan }
 
 pub fn at(text: Str) -> Time { Time.read(text) else panic("{text} is a time") }
 
@@ -11,3 +14,13 @@ pub fn night_csv(chances: [Text]) -> Text {
 }
 
 pub fn repeated(count: Size, chances: Text) -> List<Text> { List.filled(count, chances) }
+
+// One physician all night, who loses just the quarter hour of each call.
+pub fn simple_shift(chances: [Text]) -> Shift {
+  Shift {
+    night: night.parse(night_csv(chances)),
+    plan: Plan.without_rounds(chances.size, 0),
+    handling: Handling { urgent: 5, routine: 5, settle: 5, handover: 0 },
+    duty: :all_night,
+  }
+}

@@ -1,18 +1,8 @@
-import ./helpers { night_csv, repeated }
+import ./helpers { night_csv, repeated, simple_shift }
 import ./model { Physician, Quarter, Sketch, Ward }
 import ./night
 import ./shift { Duty, Handling }
 import ./switchboard { Plan }
-
-// One physician all night, who loses just the quarter hour of each call.
-fn simple_shift(chances: [Text]) -> Shift {
-  Shift {
-    night: night.parse(night_csv(chances)),
-    plan: Plan.without_rounds(chances.size, 0),
-    handling: Handling { urgent: 5, routine: 5, settle: 5, handover: 0 },
-    duty: :all_night,
-  }
-}
 
 test "the longest rest is like the longest run of heads in four tosses" {
   rests = longest_rests(simple_shift(repeated(4, "1/2,0")))

@@ -32,6 +32,8 @@ fn Duty.changes_at(self, offset: Int) -> Bool {
 pub data Shift { night: Night, plan: Plan, handling: Handling, duty: Duty }
   where plan.routings.size == night.quarters.size
 
+pub fn Shift.with_duty(self, duty: Duty) -> Shift { Shift { ..self, duty } }
+
 // All that matters about the night so far. Both physicians begin it asleep.
 pub data State {
   held: Size = 0,       // routine calls at the switchboard, whoever is on duty

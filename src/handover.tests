@@ -1,0 +1,42 @@
+import ./chance
+import ./helpers { repeated, simple_shift }
+
+fn split(first: Str, second: Str) -> Split {
+  Split {
+    handover: 1,
+    first: chance.parse(first) else panic("{first} is a chance"),
+    second: chance.parse(second) else panic("{second} is a chance"),
+  }
+}
+
+test "the worse-off physician decides, and not the total or the gap" {
+  expect find_fairest([split("1", "40%"), split("10%", "10%"), split("45%", "60%")]) == 2
+}
+
+test "a difference too small to print still decides" {
+  expect find_fairest([split("1", "0.33333333333333333333"), split("1/3", "1/3")]) == 1
+}
+
+test "a tie goes to what's best for the other physician, and then to the first" {
+  expect find_fairest([split("1/2", "1/2"), split("3/4", "1/2"), split("1/2", "3/4")]) == 1
+}
+
+test "an even night is split in the middle" {
+  result = compare(simple_shift(repeated(4, "1/2,0")), [1, 2, 3], 3)
+  expect result.alone.fraction() == "3/16"
+  expect result.splits.map(each => "{each.first.fraction()} {each.second.fraction()}")
+    == ["1 1/4", "1/2 1/2", "1/4 1"]
+  expect result.fairest.handover == 2
+}
+
+test "the physician with the busy hours gets fewer of them" {
+  shift = simple_shift(repeated(4, "1/2,0") + repeated(4, "1%,0"))
+  expect compare(shift, [1, 2, 3, 4, 5, 6, 7], 6).fairest.handover == 3
+}
+
+test "when all handovers are as good, or as bad, the one nearest the middle is chosen" {
+  shift = simple_shift(repeated(8, each("0,0", "1,1")))
+  expect compare(shift, [1, 2, 3, 4, 5, 6, 7], 8).fairest.handover == 4
+  expect compare(shift, [7, 5, 3, 1], 8).fairest.handover == 3
+  expect compare(shift, [7], 8).fairest.handover == 7
+}
