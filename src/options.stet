@@ -1,0 +1,146 @@
+// The command line, and the question that it asks about a night.
+import cli
+import ./clock { Minutes, Time, duration, minutes_per_day, minutes_per_quarter }
+import ./night { Night }
+import ./shift { CallMinutes, Handling, Shift }
+import ./switchboard { Plan }
+
+// Gives the exact chance that on-call physicians get an unbroken stretch of sleep.
+// FILE is a CSV with the columns time, urgent and routine: a row for each quarter hour of the
+// night, with the chance of each kind of call, such as 23:15,4%,10%. Use - for standard input.
+pub data Options {
+  file: cli.FileOrDash,
+  urgent: CallMinutes,        // how long an urgent call takes
+  routine: CallMinutes,       // how long a routine call takes
+  settle: Minutes,            // how long it takes to fall asleep again
+  limit: Minutes,             // the longest that a routine call may wait
+  goal: QuarterHours = 240,   // the unbroken sleep to aim for
+  every: List<QuarterHours>,  // compare rounds this far apart (by default, the limit)
+  rounds: List<Times>,        // compare rounds at these times, such as 01:00,03:00,05:00
+  handovers: List<Times>,     // compare just these handover times (by default, all)
+  briefing: Minutes = 0,      // how long both physicians are up for the handover
+}
+
+pub Options is cli.Cli {
+  file as "FILE",
+  urgent as "--urgent MINUTES",
+  routine as "--routine MINUTES",
+  settle as "--settle MINUTES",
+  limit as "--limit MINUTES",
+  goal as "--goal MINUTES",
+  every as "--every MINUTES",
+  rounds as "--rounds TIMES",
+  handovers as "--handovers TIMES",
+  briefing as "--briefing MINUTES"
+}
+
+// In minutes.
+pub type QuarterHours = Int
+  where minutes_per_quarter <= it <= minutes_per_day,
+    it % minutes_per_quarter == 0, "must be whole quarter hours: 15, 30, 45 and so on"
+
+pub data Times { list: List<Time> } where not list.is_empty()
+
+pub Times is Shown {
+  fn text(self) -> Text { @list.map(time => "{time}").join(",") }
+}
+
+pub Times is FromText {
+  misfit = "must be times on the 24-hour clock with commas between them, such as 01:00,03:30"
+
+  fn read(text: Str) -> Times? {
+    var list = List<Time>()
+    for part in text.split(',') { list.push(try Time.read(part.trim())) }
+    Times { list }
+  }
+}
+
+pub data NamedPlan { name: Text, plan: Plan }
+
+// What to compare. `goal` is in quarter hours, and `handovers` are offsets, in order.
+pub data Question {
+  night: Night,
+  handling: Handling,
+  goal: Size,
+  plans: List<NamedPlan>,
+  handovers: List<Size>,
+}
+
+// The night as one physician would have it under this plan.
+pub fn Question.shift(self, plan: Plan) -> Shift {
+  Shift { night: @night, plan, handling: @handling, duty: :all_night }
+}
+
+// An option that doesn't suit the night, or the limit.
+pub data InvalidOption { message: Text }
+
+pub fn Options.question(self, night: Night) -> Question {
+  Question {
+    night,
+    handling: Handling { urgent: @urgent, routine: @routine, settle: @settle, handover: @briefing },
+    goal: @goal / minutes_per_quarter,
+    plans: @plans(night),
+    handovers: @handover_offsets(night),
+  }
+}
+
+// The first plan is always to hold nothing, which the others are compared with.
+fn Options.plans(self, night: Night) -> List<NamedPlan> {
+  size = night.quarters.size
+  var plans = List<NamedPlan>()
+  plans.push(NamedPlan { name: "as they come", plan: Plan.without_rounds(size, @limit) })
+  for interval in @intervals() {
+    var offsets = List<Size>()
+    for offset in 0..size by interval / minutes_per_quarter { offsets.push(offset) }
+    plans.push(plan_rounds("in rounds every {duration(interval)}", night, offsets, @limit))
+  }
+
+  for times in @rounds {
+    offsets = times.list.map(time => find_offset("--rounds", night, time))
+    plans.push(plan_rounds("in rounds at {times}", night, offsets, @limit))
+  }
+
+  plans
+}
+
+fn Options.intervals(self) -> List<QuarterHours> {
+  if not @every.is_empty() or not @rounds.is_empty() { return @every }
+  widest = @limit - @limit % minutes_per_quarter
+  if widest == 0 { [] } else { [widest] }
+}
+
+fn plan_rounds(name: Str, night: Night, offsets: [Size], limit: Minutes) -> NamedPlan {
+  plan = Plan.with_rounds(night.quarters.size, offsets, limit) catch wait {
+    stretch = "from {night.time_at(wait.from)} to {night.time_at(wait.until)}"
+    fail InvalidOption {
+      message: "routine calls {name} could wait {stretch}, but the limit is {duration(limit)}",
+    }
+  }
+
+  NamedPlan { name, plan }
+}
+
+fn Options.handover_offsets(self, night: Night) -> List<Size> {
+  size = night.quarters.size
+  if @handovers.is_empty() { return List.filled_by(size - 1, index => index + 1) }
+
+  var offsets = List<Size>()
+  for time in @handovers.flat_map(times => times.list) {
+    offset = find_offset("--handovers", night, time)
+    if offset == 0 or offset == size {
+      fail InvalidOption {
+        message: "--handovers: {time} would leave one physician the whole night",
+      }
+    }
+
+    offsets.push_unique(offset)
+  }
+
+  offsets.sorted()
+}
+
+fn find_offset(option: Str, night: Night, time: Time) -> Size {
+  night.offset_of(time) else fail InvalidOption {
+    message: "{option}: {time} isn't a quarter hour of the night from {night.start} to {night.end()}",
+  }
+}
