@@ -9,7 +9,10 @@ import ./report
 fn answer(options: Options) -> Text {
   bytes = io.reader_or_stdin(options.file.path()).read_all()
   text = bytes.utf8() else fail night.InvalidNight { message: "it isn't UTF-8 text" }
-  report.write(options.question(night.parse(text)))
+  report.write(
+    options.question(night.parse(text)),
+    if options.exact { :fraction } else { :percentage },
+  )
 }
 
 fn report_error(exit_code: u8, message: Str) -> u8 {

@@ -1,9 +1,11 @@
 // These tests run the real main on a simulated machine.
 import server/scenarios { CommandResult, run_command, start_command }
-import ./helpers { night_csv, repeated }
+import ./clock { duration }
+import ./helpers { at, night_csv, repeated }
+import ./model { Sketch, Ward }
 
 // Two hours from 23:00, in which any call costs just its own quarter hour.
-const short_night = "night.csv --urgent 5 --routine 1 --settle 5 --goal 60"
+const short_night = "night.csv --urgent 5 --routine 1 --settle 5 --goal 75"
 
 fn with_tool(scene: fn()) {
   forecast = night_csv(["1/2,1", "0,0", "0,1/2", "0,1", "1/4,0", "0,1", "0,0", "0,0"])
@@ -16,28 +18,137 @@ fn refusal(exit_code: u8, message: Str) -> CommandResult {
   CommandResult { exit_code, stderr: "unbroken: {message}\n" }
 }
 
-// The names in the first table of the report.
-fn plans_compared(options: Str) -> List<Text> {
-  table = run_command("{short_night} {options}").stdout.split_text("\n\n").list()[1]
-  table.lines()[1..].map(line => "{line.cut_text("  ").0}")
-}
-
-test "the report compares the plans, and names the fairest" with scenarios {
+test "the report compares the plans, and gives the details of the fairest" with scenarios {
   expected = """
-    Chance of 1h of unbroken sleep between 23:00 and 01:00
+    Chance of 1h15 of unbroken sleep between 23:00 and 01:00
 
     Routine calls       No handover  Fairest handover  First physician  Second physician
-    as they come              0.00%             00:00          100.00%           100.00%
-    in rounds every 2h       87.50%             00:00          100.00%           100.00%
+    as they come              0.00%             23:45          100.00%             0.00%
+    in rounds every 2h       75.00%             00:00          100.00%            75.00%
 
-    Fairest: hand over at 00:00, with routine calls as they come.
-    The worse-off physician's chance is 100.00%.
+    Fairest: hand over at 00:00, with routine calls in rounds every 2h.
+    The worse-off physician's chance is 75.00%.
+
+    Chance of 1h15 by handover time, with routine calls in rounds every 2h
+
+    Handover  First physician  Second physician
+    23:15             100.00%            75.00%
+    23:30             100.00%            75.00%
+    23:45             100.00%            75.00%
+    00:00             100.00%            75.00%  <- fairest
+    00:15              75.00%           100.00%
+    00:30              75.00%           100.00%
+    00:45              75.00%           100.00%
+
+    Chance of each longest rest, in whole quarter hours, with the handover at 00:00
+
+    Longest rest  First physician  or longer  Second physician  or longer
+    1h                      0.00%    100.00%            25.00%    100.00%
+    1h45                   50.00%    100.00%             0.00%     75.00%
+    2h                     50.00%     50.00%            75.00%     75.00%
 
     """
 
   with_tool(() => {
     expect run_command("{short_night} --limit 120") == CommandResult { stdout: expected }
   })
+}
+
+// The cells of one of the report's three tables, without its header.
+fn table_rows(report: Str, table: Size) -> List<List<Text>> {
+  text = report.split_text("\n\n").list()[[1, 4, 6][table]]
+  text.lines()[1..].map(line => {
+    line.split_text("  ").filter(cell => not cell.is_blank()).map(cell => "{cell.trim()}")
+  })
+}
+
+fn time_at(offset: Int) -> Text { "{at("23:00").plus_quarters(offset)}" }
+
+fn arguments_for(ward: Ward, goal: Int) -> Text {
+  var rounds: List<Text> = ["23:00"]
+  for offset, quarter in ward.quarters {
+    if quarter.has_round { rounds.push(time_at(offset)) }
+  }
+
+  "- --exact --goal {goal * 15} --limit 240 --rounds {rounds.join(",")}"
+    + " --urgent {ward.urgent_minutes} --routine {ward.routine_minutes}"
+    + " --settle {ward.settle_minutes} --briefing {ward.handover_minutes}"
+}
+
+// What the model finds for one handover under one plan.
+data Choice { ward: Ward, handover: Int, first: model.Odds, second: model.Odds }
+
+fn choices(ward: Ward) -> List<Choice> {
+  List.filled_by(ward.quarters.size - 1, index => {
+    handover = index + 1
+    Choice {
+      ward,
+      handover,
+      first: ward.odds(:first(handover)),
+      second: ward.odds(:second(handover)),
+    }
+  })
+}
+
+// The fairest choice has the lowest rank. All of one night's odds are out of the same number.
+fn Choice.rank(self, goal: Int) -> (Int, Int, Bool, Int, Int) {
+  (first, second) = (@first.at_least(goal), @second.at_least(goal))
+  unevenness = (@ward.quarters.size - 2 * @handover).abs()
+  (-min(first, second), -max(first, second), @ward.holds_calls, unevenness, @handover)
+}
+
+fn fairest(among: [Choice], goal: Int) -> Choice {
+  among.min_by(choice => choice.rank(goal)) else panic("every night has a handover")
+}
+
+fn Choice.cells(self, goal: Int) -> List<Text> {
+  [time_at(@handover), @first.chance_of_at_least(goal), @second.chance_of_at_least(goal)]
+}
+
+test "every figure in the report matches a list of every possible night" (sketch: Sketch, seed: u8)
+    with scenarios {
+  set_time_limit(120s)
+  goal = 1 + Int(seed) % sketch.size
+  wards = [false, true].map(holds_calls => Ward { ..sketch.ward(), holds_calls })
+  by_plan = wards.map(ward => choices(ward))
+  best = fairest(by_plan[0] + by_plan[1], goal)
+
+  summary = List.filled_by(2, plan => {
+    [wards[plan].odds(:alone).chance_of_at_least(goal)] + fairest(by_plan[plan], goal).cells(goal)
+  })
+
+  handovers = by_plan[if best.ward.holds_calls { 1 } else { 0 }].map(choice => {
+    var cells = choice.cells(goal)
+    if choice.handover == best.handover { cells.push("<- fairest") }
+    cells
+  })
+
+  var rests = List<List<Text>>()
+  for quarters in 0..=sketch.size {
+    if best.first.ways_by_quarters[quarters] + best.second.ways_by_quarters[quarters] == 0 {
+      continue
+    }
+
+    rests.push([
+      duration(quarters * 15),
+      best.first.chance_of_exactly(quarters),
+      best.first.chance_of_at_least(quarters),
+      best.second.chance_of_exactly(quarters),
+      best.second.chance_of_at_least(quarters),
+    ])
+  }
+
+  with_tool(() => {
+    forecast = night_csv(wards[0].quarters.map(each => "{each.urgent}/3,{each.routine}/3"))
+    report = run_command(arguments_for(wards[0], goal), input: forecast).stdout
+    expect table_rows(report, 0).map(row => copy row[1..]) == summary
+    expect table_rows(report, 1) == handovers
+    expect table_rows(report, 2) == rests
+  })
+}
+
+fn plans_compared(options: Str) -> List<Text> {
+  table_rows(run_command("{short_night} {options}").stdout, 0).map(row => row[0])
 }
 
 test "rounds are as far apart as the limit allows, unless they're given" with scenarios {
@@ -53,6 +164,7 @@ test "only the handovers that were asked for are compared" with scenarios {
   with_tool(() => {
     output = run_command("{short_night} --limit 0 --handovers 00:30,23:15 --handovers 00:30").stdout
     expect output.contains("hand over at 00:30")
+    expect table_rows(output, 1).map(row => row[0]) == ["23:15", "00:30"]
   })
 }
 

@@ -53,6 +53,19 @@ pub type Physician = alone | first(Int) | second(Int)
 
 pub data Odds { ways_by_quarters: List<Int>, out_of: Int }
 
+pub fn Odds.at_least(self, quarters: Int) -> Int { @ways_by_quarters[quarters..].sum() }
+
+pub fn Odds.chance_of_at_least(self, quarters: Int) -> Text { @fraction(@at_least(quarters)) }
+
+pub fn Odds.chance_of_exactly(self, quarters: Int) -> Text {
+  @fraction(@ways_by_quarters[quarters])
+}
+
+fn Odds.fraction(self, ways: Int) -> Text {
+  common = ways.gcd(@out_of)
+  if common == @out_of { "{ways / common}" } else { "{ways / common}/{@out_of / common}" }
+}
+
 data Call { minute: Int, is_urgent: Bool }
 data History { calls: List<Call>, ways: Int }
 

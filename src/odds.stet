@@ -6,10 +6,17 @@ import ./night { Forecast }
 import ./shift { Shift, State }
 import ./switchboard { Calls }
 
-// The chance of each length of longest rest, from no quarter hours to the whole night.
-pub fn longest_rests(shift: Shift) -> List<Chance> {
+// The chances that the longest rest has a certain length, and that it has that length or more.
+pub data RestOdds { exactly: Chance, at_least: Chance }
+
+// The odds for each length of longest rest, from no quarter hours to the whole night.
+pub fn longest_rests(shift: Shift) -> List<RestOdds> {
+  size = shift.night.quarters.size
   morning = follow_night(shift)
-  List.filled_by(shift.night.quarters.size + 1, length => morning.chance_between(length, length))
+  List.filled_by(size + 1, length => RestOdds {
+    exactly: morning.chance_between(length, length),
+    at_least: morning.chance_between(length, size),
+  })
 }
 
 // The chance of an unbroken rest of at least `goal` quarter hours.

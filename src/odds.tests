@@ -6,7 +6,8 @@ import ./switchboard { Plan }
 
 test "the longest rest is like the longest run of heads in four tosses" {
   rests = longest_rests(simple_shift(repeated(4, "1/2,0")))
-  expect rests.map(rest => rest.fraction()) == ["1/16", "7/16", "5/16", "1/8", "1/16"]
+  expect rests.map(rest => rest.exactly.fraction()) == ["1/16", "7/16", "5/16", "1/8", "1/16"]
+  expect rests.map(rest => rest.at_least.fraction()) == ["1", "15/16", "1/2", "3/16", "1/16"]
 }
 
 test "four hours in a four-hour night take sixteen quiet quarter hours" {
@@ -20,8 +21,8 @@ test "a goal that's longer than the night is never met" {
 test "the chances total exactly one, far beyond what an Int holds" {
   rests = longest_rests(simple_shift(repeated(32, "0.0371,1/7")))
   var total = Nat.zero()
-  for rest in rests { total = total.add(rest.ways) }
-  expect rests.all(rest => rest.out_of == total) and total.bit_length() > 500
+  for rest in rests { total = total.add(rest.exactly.ways) }
+  expect rests.all(rest => rest.exactly.out_of == total) and total.bit_length() > 500
 }
 
 fn shift_of(ward: Ward, duty: Duty) -> Shift {
@@ -48,18 +49,16 @@ fn shift_of(ward: Ward, duty: Duty) -> Shift {
   }
 }
 
-fn fraction(ways: Int, out_of: Int) -> Text {
-  Chance { ways: Nat.from_u64(u64(ways)), out_of: Nat.from_u64(u64(out_of)) }.fraction()
-}
-
 fn expect_same_odds(ward: Ward, physician: Physician, duty: Duty) {
-  model.Odds { ways_by_quarters, out_of } = ward.odds(physician)
+  expected = ward.odds(physician)
   shift = shift_of(ward, duty)
-  expect longest_rests(shift).map(rest => rest.fraction())
-    == ways_by_quarters.map(ways => fraction(ways, out_of))
-  for goal in 1..=ways_by_quarters.size {
-    expect chance_of_rest(shift, goal).fraction()
-      == fraction(ways_by_quarters[goal..].sum(), out_of)
+  rests = longest_rests(shift)
+  expect rests.size == expected.ways_by_quarters.size
+  for quarters, rest in rests {
+    expect rest.exactly.fraction() == expected.chance_of_exactly(quarters)
+    expect rest.at_least.fraction() == expected.chance_of_at_least(quarters)
+    expect chance_of_rest(shift, quarters + 1).fraction()
+      == expected.chance_of_at_least(quarters + 1)
   }
 }
 

@@ -1,47 +1,102 @@
 // Answers the scheduler's question, as text.
 import unicode
+import ./chance { Chance }
 import ./clock { duration, minutes_per_quarter }
-import ./handover { Comparison }
-import ./options { Question }
+import ./handover { Comparison, Split }
+import ./odds
+import ./options { NamedPlan, Question }
 
-pub fn write(question: Question) -> Text {
+// How chances are written.
+pub type Style = percentage | fraction
+
+fn Style.show(self, chance: Chance) -> Text {
+  match self {
+    :percentage => chance.percentage()
+    :fraction => chance.fraction()
+  }
+}
+
+// Compares the plans, and then goes into detail on the fairest one.
+pub fn write(question: Question, style: Style) -> Text {
   comparisons = question.plans.map(named => {
     handover.compare(question.shift(named.plan), question.handovers, question.goal)
   })
 
   best = handover.find_fairest(comparisons.map(comparison => comparison.fairest))
-  [summary(question, comparisons), verdict(question, best, comparisons[best])].join("\n")
+  plan = question.plans[best]
+  [
+    summary(question, comparisons, style),
+    verdict(question, plan, comparisons[best].fairest, style),
+    handover_times(question, plan, comparisons[best], style),
+    longest_rests(question, plan, comparisons[best].fairest, style),
+  ].join("\n")
 }
 
-fn summary(question: Question, comparisons: [Comparison]) -> Text {
+fn summary(question: Question, comparisons: [Comparison], style: Style) -> Text {
   var rows: List<List<Text>> = [
     ["Routine calls", "No handover", "Fairest handover", "First physician", "Second physician"],
   ]
 
+  night = question.night
   for index, comparison in comparisons {
     rows.push([
       question.plans[index].name,
-      comparison.alone.percentage(),
-      "{question.night.time_at(comparison.fairest.handover)}",
-      comparison.fairest.first.percentage(),
-      comparison.fairest.second.percentage(),
+      style.show(comparison.alone),
+      "{night.time_at(comparison.fairest.handover)}",
+      style.show(comparison.fairest.first),
+      style.show(comparison.fairest.second),
     ])
   }
 
-  night = question.night
-  title =
-    "Chance of {length(question.goal)} of unbroken sleep between {night.start} and {night.end()}"
-  section(title, rows)
+  goal = length(question.goal)
+  section("Chance of {goal} of unbroken sleep between {night.start} and {night.end()}", rows)
 }
 
-fn verdict(question: Question, plan: Size, comparison: Comparison) -> Text {
-  fairest = comparison.fairest
-  time = question.night.time_at(fairest.handover)
+fn verdict(question: Question, plan: NamedPlan, fairest: Split, style: Style) -> Text {
   """
-    Fairest: hand over at {time}, with routine calls {question.plans[plan].name}.
-    The worse-off physician's chance is {fairest.worse_off().percentage()}.
+    Fairest: hand over at {question.night.time_at(fairest.handover)}, with routine calls {plan.name}.
+    The worse-off physician's chance is {style.show(fairest.worse_off())}.
 
     """
+}
+
+fn handover_times(
+  question: Question,
+  plan: NamedPlan,
+  comparison: Comparison,
+  style: Style,
+) -> Text {
+  var rows: List<List<Text>> = [["Handover", "First physician", "Second physician"]]
+  for split in comparison.splits {
+    time = question.night.time_at(split.handover)
+    var row: List<Text> = ["{time}", style.show(split.first), style.show(split.second)]
+    if split.handover == comparison.fairest.handover { row.push("<- fairest") }
+    rows.push(row)
+  }
+
+  section(
+    "Chance of {length(question.goal)} by handover time, with routine calls {plan.name}",
+    rows,
+  )
+}
+
+fn longest_rests(question: Question, plan: NamedPlan, fairest: Split, style: Style) -> Text {
+  whole = question.shift(plan.plan)
+  firsts = odds.longest_rests(whole.with_duty(:until(fairest.handover)))
+  seconds = odds.longest_rests(whole.with_duty(:from(fairest.handover)))
+
+  var rows: List<List<Text>> = [
+    ["Longest rest", "First physician", "or longer", "Second physician", "or longer"],
+  ]
+  for quarters, first in firsts {
+    second = seconds[quarters]
+    if first.exactly.ways.is_zero() and second.exactly.ways.is_zero() { continue }
+    chances = [first.exactly, first.at_least, second.exactly, second.at_least]
+    rows.push([length(quarters)] + chances.map(chance => style.show(chance)))
+  }
+
+  time = question.night.time_at(fairest.handover)
+  section("Chance of each longest rest, in whole quarter hours, with the handover at {time}", rows)
 }
 
 fn length(quarters: Int) -> Text { duration(quarters * minutes_per_quarter) }
