@@ -1,5 +1,6 @@
 // Follows one physician's sleep through the night, a quarter hour at a time.
 import ./clock { Minutes, minutes_per_day, minutes_per_quarter }
+import ./definition { Progress }
 import ./night { Night }
 import ./switchboard { Calls, Plan }
 
@@ -42,9 +43,14 @@ pub data State {
   longest: Size = 0,    // the most that `current` has been
 }
 
+pub spec fn State.progress(self) -> Progress {
+  Progress { held: @held, awake_for: @awake_for, current: @current, longest: @longest }
+}
+
 // Returns the state at the end of the quarter hour that starts at this offset.
 pub fn Shift.step(self, offset: Size, state: State, calls: Calls) -> State {
   require offset < @night.quarters.size
+  claim result.progress() == definition.after_quarter(self, offset, state.progress(), calls)
 
   sent = switchboard.dispatch(state.held, calls, @plan.routings[offset])
   var work = if @duty.changes_at(offset) { Int(@handling.handover) } else { 0 }

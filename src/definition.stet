@@ -1,0 +1,109 @@
+// Defines the odds that the program has to find, by trying every way that a night can go. Only
+// claims use this. It calls none of the code that it's the measure of.
+import ./chance { Chance }
+import ./night { Forecast }
+import ./shift { Shift }
+import ./switchboard { Calls }
+
+// The fields mean what a `shift.State`'s do, but have no upper bounds.
+pub spec data Progress { held: Int, awake_for: Int, current: Int, longest: Int }
+
+pub spec fn bedtime() -> Progress { Progress { held: 0, awake_for: 0, current: 0, longest: 0 } }
+
+// The minutes of work that a physician is given at the start of a quarter hour.
+pub spec fn new_work(shift: Shift, offset: Int, held: Int, calls: Calls) -> Int {
+  routine_calls = match shift.plan.routings.get(offset) {
+    some(:put_through) => held + if calls.routine { 1 } else { 0 }
+    some(:round) => held
+    some(:hold) | none => 0
+  }
+
+  urgent_work = if calls.urgent { shift.handling.urgent } else { 0 }
+  work = urgent_work + routine_calls * shift.handling.routine
+  match shift.duty {
+    :all_night => work
+    :until(handover) if offset < handover => work
+    :until(handover) if offset == handover => shift.handling.handover
+    :from(handover) if offset == handover => shift.handling.handover + work
+    :from(handover) if offset > handover => work
+    else => 0
+  }
+}
+
+pub spec fn after_quarter(shift: Shift, offset: Int, before: Progress, calls: Calls) -> Progress {
+  arrived = if calls.routine { 1 } else { 0 }
+  held = match shift.plan.routings.get(offset) {
+    some(:hold) => before.held + arrived
+    some(:round) => arrived
+    some(:put_through) | none => 0
+  }
+
+  work = new_work(shift, offset, before.held, calls)
+  if work == 0 and before.awake_for <= 0 {
+    current = before.current + 1
+    return Progress { held, awake_for: 0, current, longest: max(before.longest, current) }
+  }
+
+  unfinished = max(before.awake_for - shift.handling.settle, 0)
+  asleep_in = if work == 0 { before.awake_for } else { unfinished + work + shift.handling.settle }
+  Progress { held, awake_for: max(asleep_in - 15, 0), current: 0, longest: before.longest }
+}
+
+pub spec fn cases(chance: Chance, happens: Bool) -> Int {
+  if happens { chance.ways.value() } else { chance.out_of.value() - chance.ways.value() }
+}
+
+// The two kinds of call are independent.
+pub spec fn weight(forecast: Forecast, calls: Calls) -> Int {
+  cases(forecast.urgent, calls.urgent) * cases(forecast.routine, calls.routine)
+}
+
+// The number of equally likely ways that the night can go from this offset on.
+pub spec fn ways_in_all(shift: Shift, offset: Int) -> Int {
+  decreases shift.night.quarters.size - offset
+
+  forecast = shift.night.quarters.get(offset) else return 1
+  forecast.urgent.out_of.value() * forecast.routine.out_of.value() * ways_in_all(shift, offset + 1)
+}
+
+// How many of those end with a longest rest of at least `goal` quarter hours.
+pub spec fn ways_to_rest(shift: Shift, offset: Int, so_far: Progress, goal: Int) -> Int {
+  decreases shift.night.quarters.size - offset
+
+  forecast = shift.night.quarters.get(offset) else return if so_far.longest >= goal { 1 } else { 0 }
+  neither = Calls { urgent: false, routine: false }
+  routine = Calls { urgent: false, routine: true }
+  urgent = Calls { urgent: true, routine: false }
+  both = Calls { urgent: true, routine: true }
+  next = offset + 1
+  weight(forecast, neither) * ways_to_rest(
+    shift,
+    next,
+    after_quarter(shift, offset, so_far, neither),
+    goal,
+  )
+    + weight(forecast, routine) * ways_to_rest(
+      shift,
+      next,
+      after_quarter(shift, offset, so_far, routine),
+      goal,
+    )
+    + weight(forecast, urgent) * ways_to_rest(
+      shift,
+      next,
+      after_quarter(shift, offset, so_far, urgent),
+      goal,
+    )
+    + weight(forecast, both) * ways_to_rest(
+      shift,
+      next,
+      after_quarter(shift, offset, so_far, both),
+      goal,
+    )
+}
+
+// Whether this is the physician's true chance of a rest of at least `goal` quarter hours.
+pub spec fn is_exact(chance: Chance, shift: Shift, goal: Int) -> Bool {
+  chance.ways.value() == ways_to_rest(shift, 0, bedtime(), goal)
+    and chance.out_of.value() == ways_in_all(shift, 0)
+}
