@@ -11,7 +11,7 @@ pub spec data Progress { held: Int, awake_for: Int, current: Int, longest: Int }
 pub spec fn bedtime() -> Progress { Progress { held: 0, awake_for: 0, current: 0, longest: 0 } }
 
 // The minutes of work that a physician is given at the start of a quarter hour.
-pub spec fn new_work(shift: Shift, offset: Int, held: Int, calls: Calls) -> Int {
+spec fn new_work(shift: Shift, offset: Int, held: Int, calls: Calls) -> Int {
   routine_calls = match shift.plan.routings.get(offset) {
     some(:put_through) => held + if calls.routine { 1 } else { 0 }
     some(:round) => held
@@ -30,6 +30,7 @@ pub spec fn new_work(shift: Shift, offset: Int, held: Int, calls: Calls) -> Int 
   }
 }
 
+// Where a physician stands at the end of the quarter hour that starts at this offset.
 pub spec fn after_quarter(shift: Shift, offset: Int, before: Progress, calls: Calls) -> Progress {
   arrived = if calls.routine { 1 } else { 0 }
   held = match shift.plan.routings.get(offset) {
@@ -49,7 +50,7 @@ pub spec fn after_quarter(shift: Shift, offset: Int, before: Progress, calls: Ca
   Progress { held, awake_for: max(asleep_in - 15, 0), current: 0, longest: before.longest }
 }
 
-pub spec fn cases(chance: Chance, happens: Bool) -> Int {
+spec fn cases(chance: Chance, happens: Bool) -> Int {
   if happens { chance.ways.value() } else { chance.out_of.value() - chance.ways.value() }
 }
 
@@ -71,36 +72,20 @@ pub spec fn ways_to_rest(shift: Shift, offset: Int, so_far: Progress, goal: Int)
   decreases shift.night.quarters.size - offset
 
   forecast = shift.night.quarters.get(offset) else return if so_far.longest >= goal { 1 } else { 0 }
-  neither = Calls { urgent: false, routine: false }
-  routine = Calls { urgent: false, routine: true }
-  urgent = Calls { urgent: true, routine: false }
-  both = Calls { urgent: true, routine: true }
-  next = offset + 1
-  weight(forecast, neither) * ways_to_rest(
-    shift,
-    next,
-    after_quarter(shift, offset, so_far, neither),
-    goal,
-  )
-    + weight(forecast, routine) * ways_to_rest(
-      shift,
-      next,
-      after_quarter(shift, offset, so_far, routine),
-      goal,
-    )
-    + weight(forecast, urgent) * ways_to_rest(
-      shift,
-      next,
-      after_quarter(shift, offset, so_far, urgent),
-      goal,
-    )
-    + weight(forecast, both) * ways_to_rest(
-      shift,
-      next,
-      after_quarter(shift, offset, so_far, both),
-      goal,
-    )
+  after_neither = after_quarter(shift, offset, so_far, neither)
+  after_routine = after_quarter(shift, offset, so_far, only_routine)
+  after_urgent = after_quarter(shift, offset, so_far, only_urgent)
+  after_both = after_quarter(shift, offset, so_far, both)
+  weight(forecast, neither) * ways_to_rest(shift, offset + 1, after_neither, goal)
+    + weight(forecast, only_routine) * ways_to_rest(shift, offset + 1, after_routine, goal)
+    + weight(forecast, only_urgent) * ways_to_rest(shift, offset + 1, after_urgent, goal)
+    + weight(forecast, both) * ways_to_rest(shift, offset + 1, after_both, goal)
 }
+
+const neither = Calls { urgent: false, routine: false }
+const only_routine = Calls { urgent: false, routine: true }
+const only_urgent = Calls { urgent: true, routine: false }
+const both = Calls { urgent: true, routine: true }
 
 // Whether this is the physician's true chance of a rest of at least `goal` quarter hours.
 pub spec fn is_exact(chance: Chance, shift: Shift, goal: Int) -> Bool {

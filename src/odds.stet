@@ -188,19 +188,7 @@ fn add_ways(edit ways: Map<State, Nat>, state: State, count: Nat) {
   }
 
   total = if ways.get(state) is some(earlier) { earlier.add(count) } else { count }
-  prove every shift: Shift, offset: Int, goal: Int {
-    prospects(map_with_entry(ways.entry_list(), state, total), shift, offset, goal)
-      == prospects(ways.entry_list(), shift, offset, goal)
-        + count.value() * ways_to_rest(shift, offset, state.progress(), goal)
-  } by {
-    map_sum_with(
-      ways.entry_list(),
-      state,
-      total,
-      entry => entry.value.value() * ways_to_rest(shift, offset, entry.key.progress(), goal),
-    )
-  }
-
+  proof prospects_after_adding(ways.entry_list(), state, count, total)
   ways[state] = total
 }
 

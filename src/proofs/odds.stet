@@ -55,6 +55,28 @@ proof fn prospects_split(counts: [MapEntry<State, Nat>], shift: Shift, offset: I
   }
 }
 
+proof fn prospects_after_adding(
+  counts: [MapEntry<State, Nat>],
+  state: State,
+  added: Nat,
+  total: Nat,
+) {
+  require total.value()
+    == added.value() + if map_get(counts, state) is some(earlier) { earlier.value() } else { 0 }
+  claim every shift: Shift, offset: Int, goal: Int {
+    prospects(map_with_entry(counts, state, total), shift, offset, goal)
+      == prospects(counts, shift, offset, goal)
+        + added.value() * ways_to_rest(shift, offset, state.progress(), goal)
+  } by {
+    map_sum_with(
+      counts,
+      state,
+      total,
+      count => count.value.value() * ways_to_rest(shift, offset, count.key.progress(), goal),
+    )
+  }
+}
+
 proof fn prospects_at_morning(counts: [MapEntry<State, Nat>], shift: Shift, goal: Int) {
   claim prospects(counts, shift, shift.night.quarters.size, goal) == ways_that_met(counts, goal)
 }
@@ -138,7 +160,6 @@ proof fn simplifying_is_harmless(
 
   if state.longest >= goal {
     goal_is_met(shift, offset, state.progress(), goal)
-    goal_is_met(shift, offset, simple.progress(), goal)
   } else if simple == State { ..state, longest: simple.longest } {
     shortfall_is_irrelevant(shift, offset, state.progress(), simple.progress(), goal)
   } else {
