@@ -39,7 +39,18 @@ pub fn Chance.ways_that(self, happens: Bool) -> Nat {
 
 // Returns -1, 0 or 1, as this chance is less than, equal to or greater than the other.
 pub fn Chance.compare(self, other: Chance) -> Int {
+  claim (result <= 0) == @is_at_most(other) and (result >= 0) == other.is_at_most(self)
+
   @ways.mul(other.out_of).compare(other.ways.mul(@out_of))
+}
+
+pub spec fn Chance.is_at_most(self, other: Chance) -> Bool {
+  @ways.value() * other.out_of.value() <= other.ways.value() * @out_of.value()
+}
+
+pub proof fn order_is_transitive(low: Chance, middle: Chance, high: Chance) {
+  require low.is_at_most(middle) and middle.is_at_most(high)
+  claim low.is_at_most(high)
 }
 
 // The exact chance in its lowest terms, such as 1/8, 0 or 1.

@@ -1,6 +1,7 @@
 // Compares the times at which one physician might hand over to another.
 import parallel
 import ./chance { Chance }
+import ./definition { is_exact }
 import ./odds
 import ./shift { Shift }
 
@@ -16,18 +17,41 @@ fn Split.better_off(self) -> Chance {
 }
 
 fn Split.is_fairer_than(self, other: Split) -> Bool {
+  claim if result { @is_as_fair_as(other) } else { other.is_as_fair_as(self) }
+
   order = @worse_off().compare(other.worse_off())
   order > 0 or (order == 0 and @better_off().compare(other.better_off()) > 0)
+}
+
+// Whether someone in the other split has a chance that's no better than either of this split's.
+pub spec fn Split.is_as_fair_as(self, other: Split) -> Bool {
+  (other.first.is_at_most(@first) and other.first.is_at_most(@second))
+    or (other.second.is_at_most(@first) and other.second.is_at_most(@second))
+}
+
+proof fn fairness_is_transitive(best: Split, middle: Split, worst: Split) {
+  require best.is_as_fair_as(middle) and middle.is_as_fair_as(worst)
+  claim best.is_as_fair_as(worst)
 }
 
 // Returns the position of the split that's best for the worse-off physician. A tie goes to the one
 // that's best for the other physician, and then to the first in the list.
 pub fn find_fairest(splits: [Split]) -> Size {
   require not splits.is_empty()
+  claim result < splits.size and every split in splits { splits[result].is_as_fair_as(split) }
 
   var best = 0
   for position, split in splits {
-    if split.is_fairer_than(splits[best]) { best = position }
+    invariant best < splits.size
+    invariant every earlier in splits[..position] { splits[best].is_as_fair_as(earlier) }
+
+    if split.is_fairer_than(splits[best]) {
+      prove every earlier in splits[..position] { split.is_as_fair_as(earlier) } by {
+        fairness_is_transitive(split, splits[best], earlier)
+      }
+
+      best = position
+    }
   }
 
   best
@@ -39,6 +63,19 @@ pub data Comparison { alone: Chance, splits: List<Split>, fairest: Split }
 // Tries each way to split a shift that would otherwise be one physician's.
 pub fn compare(whole: Shift, handovers: [Size], goal: Size) -> Comparison {
   require whole.duty == :all_night and not handovers.is_empty()
+  claim is_exact(result.alone, whole, goal)
+
+  // Every time that was asked for is compared, by each physician's true chance.
+  claim result.splits.size == handovers.size
+  claim every position, split in result.splits {
+    split.handover == handovers[position]
+      and is_exact(split.first, Shift { ..whole, duty: :until(split.handover) }, goal)
+      and is_exact(split.second, Shift { ..whole, duty: :from(split.handover) }, goal)
+  }
+
+  // The chosen one is among them, and none is better for the worse-off physician.
+  claim result.splits.has(result.fairest)
+  claim every split in result.splits { result.fairest.is_as_fair_as(split) }
 
   splits = parallel.map(handovers, handover => Split {
     handover,
