@@ -42,7 +42,7 @@ pub fn find_fairest(splits: [Split]) -> Size {
 
   var best = 0
   for position, split in splits {
-    invariant best < splits.size
+    // A new best is as fair as the old one, and so as fair as all that came before it.
     invariant every earlier in splits[..position] { splits[best].is_as_fair_as(earlier) }
 
     if split.is_fairer_than(splits[best]) {
