@@ -18,3 +18,24 @@
 4. Every chance is exact: it's what you'd get by listing every night that could happen.
 5. Each physician's longest-rest chances total exactly one.
 6. The chosen handover gives the worse-off physician the best chance among the times compared.
+
+## Other rules that a user would notice
+- A night has from 2 to 96 quarter hours, and may cross midnight. On a night when the clocks change,
+  write all of its times by one clock.
+- Column names are in lower case, and other columns are ignored. A blank chance is an error.
+- Lengths of time are whole minutes, up to a day. A call takes at least one minute.
+- Rounds and handovers fall on the starts of the night's quarter hours, and each physician is on
+  duty for at least one quarter hour.
+- A routine call in the quarter hour that begins with a round has missed it, and waits for the next.
+  So no two rounds may be further apart than the limit, even where a routine call's chance is zero.
+  The start and the end of the night count as rounds.
+- A held call goes to whoever is on duty at its round, and a round at the handover time is the
+  second physician's. The first physician finishes any calls already put through to them.
+- Rests are rounded down to whole quarter hours. A goal is whole quarter hours too, so this doesn't
+  change its chance. A goal that's longer than the night has a chance of zero.
+- If handovers tie for the worse-off physician, the one that's better for the other wins, then the
+  one nearest the middle of the night, and then the earlier one.
+- Plans are ranked by the same two chances, and a tie goes to the first in the report. So routine
+  calls are only held if that helps someone.
+- 100.00% means certain and 0.00% impossible. A chance that would round to either is printed as
+  `>99.99%` or `<0.01%`. A length of rest that's impossible for both physicians has no row.

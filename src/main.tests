@@ -237,3 +237,16 @@ test "a reader that goes away ends the tool with 141" with scenarios {
     expect process.wait_for_exit(1m) == 141
   })
 }
+
+const readme: [u8] = embed "../README.md"
+const example_night: [u8] = embed "../examples/ward.csv"
+
+test "the README's example prints what it shows" with scenarios {
+  set_time_limit(120s)
+  options =
+    "--urgent 30 --routine 5 --settle 15 --limit 180 --every 60 --every 120 --rounds 01:00,04:00"
+  with_tool(() => {
+    report = run_command("- {options}", input: example_night.utf8_lossy()).stdout
+    for line in report.lines()[..10] { expect readme.contains("{line}\n") }
+  })
+}
