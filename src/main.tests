@@ -1,8 +1,9 @@
 // These tests run the real main on a simulated machine.
+import random
 import server/scenarios { CommandResult, run_command, start_command }
-import ./clock { duration }
-import ./helpers { at, night_csv, repeated }
-import ./model { Sketch, Ward }
+import ./helpers { night_csv, repeated }
+import ./model { Quarter, Thirds, Ward }
+import ./model_command { Request }
 
 // Two hours from 23:00, in which any call costs just its own quarter hour.
 const short_night = "night.csv --urgent 5 --routine 1 --settle 5 --goal 75"
@@ -54,96 +55,73 @@ test "the report compares the plans, and gives the details of the fairest" with 
   })
 }
 
+fn cells(line: Str) -> List<Text> {
+  line.split_text("  ").filter(cell => not cell.is_blank()).map(cell => "{cell.trim()}")
+}
+
 // The cells of one of the report's three tables, without its header.
 fn table_rows(report: Str, table: Size) -> List<List<Text>> {
-  text = report.split_text("\n\n").list()[[1, 4, 6][table]]
-  text.lines()[1..].map(line => {
-    line.split_text("  ").filter(cell => not cell.is_blank()).map(cell => "{cell.trim()}")
-  })
+  report.split_text("\n\n").list()[[1, 4, 6][table]].lines()[1..].map(line => cells(line))
 }
 
-fn time_at(offset: Int) -> Text { "{at("23:00").plus_quarters(offset)}" }
+fn expect_same_as_model(request: Request) {
+  arguments = request.arguments()
+  result = run_command(arguments, input: request.forecast())
 
-fn arguments_for(ward: Ward, goal: Int) -> Text {
-  var rounds: List<Text> = ["23:00"]
-  for offset, quarter in ward.quarters {
-    if quarter.has_round { rounds.push(time_at(offset)) }
+  // The arguments are on both sides so that a failure shows them.
+  if request.refusal() is some(message) {
+    expect (arguments, result) == (arguments, refusal(2, message))
+  } else {
+    expect (arguments, result.exit_code, result.stderr) == (arguments, 0, "")
+    expect (arguments, result.stdout.lines().map(line => cells(line)))
+      == (arguments, request.report())
   }
-
-  "- --exact --goal {goal * 15} --limit 240 --rounds {rounds.join(",")}"
-    + " --urgent {ward.urgent_minutes} --routine {ward.routine_minutes}"
-    + " --settle {ward.settle_minutes} --briefing {ward.handover_minutes}"
 }
 
-// What the model finds for one handover under one plan.
-data Choice { ward: Ward, handover: Int, first: model.Odds, second: model.Odds }
-
-fn choices(ward: Ward) -> List<Choice> {
-  List.filled_by(ward.quarters.size - 1, index => {
-    handover = index + 1
-    Choice {
-      ward,
-      handover,
-      first: ward.odds(:first(handover)),
-      second: ward.odds(:second(handover)),
-    }
-  })
-}
-
-// The fairest choice has the lowest rank. All of one night's odds are out of the same number.
-fn Choice.rank(self, goal: Int) -> (Int, Int, Bool, Int, Int) {
-  (first, second) = (@first.at_least(goal), @second.at_least(goal))
-  unevenness = (@ward.quarters.size - 2 * @handover).abs()
-  (-min(first, second), -max(first, second), @ward.holds_calls, unevenness, @handover)
-}
-
-fn fairest(among: [Choice], goal: Int) -> Choice {
-  among.min_by(choice => choice.rank(goal)) else panic("every night has a handover")
-}
-
-fn Choice.cells(self, goal: Int) -> List<Text> {
-  [time_at(@handover), @first.chance_of_at_least(goal), @second.chance_of_at_least(goal)]
-}
-
-test "every figure in the report matches a list of every possible night" (sketch: Sketch, seed: u8)
-    with scenarios {
+test "every line of the report matches a list of every possible night" (seed: u64) with scenarios {
   set_time_limit(120s)
-  goal = 1 + Int(seed) % sketch.size
-  wards = [false, true].map(holds_calls => Ward { ..sketch.ward(), holds_calls })
-  by_plan = wards.map(ward => choices(ward))
-  best = fairest(by_plan[0] + by_plan[1], goal)
-
-  summary = List.filled_by(2, plan => {
-    [wards[plan].odds(:alone).chance_of_at_least(goal)] + fairest(by_plan[plan], goal).cells(goal)
-  })
-
-  handovers = by_plan[if best.ward.holds_calls { 1 } else { 0 }].map(choice => {
-    var cells = choice.cells(goal)
-    if choice.handover == best.handover { cells.push("<- fairest") }
-    cells
-  })
-
-  var rests = List<List<Text>>()
-  for quarters in 0..=sketch.size {
-    if best.first.ways_by_quarters[quarters] + best.second.ways_by_quarters[quarters] == 0 {
-      continue
-    }
-
-    rests.push([
-      duration(quarters * 15),
-      best.first.chance_of_exactly(quarters),
-      best.first.chance_of_at_least(quarters),
-      best.second.chance_of_exactly(quarters),
-      best.second.chance_of_at_least(quarters),
-    ])
-  }
-
+  var rng = random.new(seed)
   with_tool(() => {
-    forecast = night_csv(wards[0].quarters.map(each => "{each.urgent}/3,{each.routine}/3"))
-    report = run_command(arguments_for(wards[0], goal), input: forecast).stdout
-    expect table_rows(report, 0).map(row => copy row[1..]) == summary
-    expect table_rows(report, 1) == handovers
-    expect table_rows(report, 2) == rests
+    for _ in 0..4 { expect_same_as_model(model_command.draw(edit rng)) }
+  })
+}
+
+fn ward_of(size: Size, chances_at: fn(Int) -> (Thirds, Thirds)) -> Ward {
+  Ward {
+    quarters: List.filled_by(size, offset => {
+      (urgent, routine) = chances_at(offset)
+      Quarter { urgent, routine, has_round: false }
+    }),
+    holds_calls: false,
+    urgent_minutes: 11,
+    routine_minutes: 4,
+    settle_minutes: 3,
+    handover_minutes: 0,
+  }
+}
+
+test "the report matches that list when every call is in doubt" with scenarios {
+  set_time_limit(120s)
+  ward = ward_of(6, _ => (1, 2))
+  request = Request { start: 5, ward, goal: 3, limit: 45, every: [2], rounds: [[3]] }
+  with_tool(() => expect_same_as_model(Request { ..request, is_exact: each(false, true) }))
+}
+
+test "the report matches that list for a whole day, which ends when it starts" with scenarios {
+  set_time_limit(120s)
+  ward = ward_of(
+    96,
+    offset => (if offset % 30 == 7 { 1 } else { 0 }, if offset % 9 == 4 { 3 } else { 0 }),
+  )
+  request = Request { start: 7 * 60, ward, goal: 50, limit: 1425, every: [95], rounds: [[40, 96]] }
+  with_tool(() => expect_same_as_model(request))
+}
+
+test "a round in the night's last quarter hour wakes the physician" with scenarios {
+  with_tool(() => {
+    options = "- --urgent 5 --routine 5 --settle 5 --goal 45 --limit 30 {each("", "--every 30")}"
+    output = run_command(options, input: night_csv(["0,1/4", "0,0", "0,0"])).stdout
+    expect table_rows(output, 0)[1][..2] == ["in rounds every 30m", "75.00%"]
   })
 }
 

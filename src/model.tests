@@ -61,9 +61,16 @@ pub fn Odds.chance_of_exactly(self, quarters: Int) -> Text {
   @fraction(@ways_by_quarters[quarters])
 }
 
-fn Odds.fraction(self, ways: Int) -> Text {
+pub fn Odds.fraction(self, ways: Int) -> Text {
   common = ways.gcd(@out_of)
   if common == @out_of { "{ways / common}" } else { "{ways / common}/{@out_of / common}" }
+}
+
+pub fn Odds.percentage(self, ways: Int) -> Text {
+  hundredths = (ways * 20_000 + @out_of) / (2 * @out_of)
+  if hundredths == 0 and ways > 0 { return "<0.01%" }
+  if hundredths == 10_000 and ways < @out_of { return ">99.99%" }
+  "{hundredths / 100}.{(hundredths % 100).zero_pad(2)}%"
 }
 
 data Call { minute: Int, is_urgent: Bool }
@@ -86,8 +93,10 @@ fn Ward.histories(self) -> List<History> {
       var longer = List<History>()
       for history in histories {
         calls = history.calls + [Call { minute: index * 15, is_urgent }]
-        longer.push(History { calls, ways: history.ways * thirds })
-        if thirds < 3 {
+        if thirds == 3 {
+          longer.push(History { ..history, calls })
+        } else {
+          longer.push(History { calls, ways: history.ways * thirds })
           longer.push(History { ..history, ways: history.ways * (3 - thirds) })
         }
       }
@@ -106,6 +115,11 @@ fn Ward.put_through_at(self, call: Call) -> Int {
   }
 
   @quarters.size * 15
+}
+
+// The minutes that a routine call would wait, if it came in this quarter hour.
+pub fn Ward.wait_minutes(self, offset: Int) -> Int {
+  @put_through_at(Call { minute: offset * 15, is_urgent: false }) - offset * 15
 }
 
 fn Ward.longest_sleep_minutes(self, calls: [Call], physician: Physician) -> Int {

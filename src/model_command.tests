@@ -1,0 +1,247 @@
+// A model of the whole command, from its options to its report, by the rules in README.md and
+// NOTES.md. Like the model of a night that it builds on, it calls none of the program's code.
+import random { Rng }
+import ./model { Odds, Quarter, Ward }
+
+// `start` is in minutes since midnight, and `limit` in minutes. Other times and lengths are in
+// quarter hours. The lists have an item for each time that their option is given.
+pub data Request {
+  start: Int,
+  ward: Ward,
+  goal: Int,
+  limit: Int,
+  every: List<Int> = [],
+  rounds: List<List<Int>> = [],
+  handovers: List<List<Int>> = [],
+  is_exact: Bool = true,
+}
+
+fn Request.size(self) -> Int { @ward.quarters.size }
+
+fn Request.time(self, offset: Int) -> Text {
+  minutes = @start + offset * 15
+  "{(minutes / 60 % 24).zero_pad(2)}:{(minutes % 60).zero_pad(2)}"
+}
+
+fn Request.times(self, offsets: [Int]) -> Text { offsets.map(offset => @time(offset)).join(",") }
+
+fn length(minutes: Int) -> Text {
+  match (minutes / 60, minutes % 60) {
+    (0, _) => "{minutes}m"
+    (hours, 0) => "{hours}h"
+    (hours, rest) => "{hours}h{rest.zero_pad(2)}"
+  }
+}
+
+pub fn Request.forecast(self) -> Text {
+  var text = "time,urgent,routine\n"
+  for offset, quarter in @ward.quarters {
+    text.add("{@time(offset)},{quarter.urgent}/3,{quarter.routine}/3\n")
+  }
+
+  text
+}
+
+pub fn Request.arguments(self) -> Text {
+  var text = "- --goal {@goal * 15} --limit {@limit} --briefing {@ward.handover_minutes}"
+    + " --urgent {@ward.urgent_minutes} --routine {@ward.routine_minutes}"
+    + " --settle {@ward.settle_minutes}"
+  for offsets in @rounds { text.add(" --rounds {@times(offsets)}") }
+  for interval in @every { text.add(" --every {interval * 15}") }
+  for offsets in @handovers { text.add(" --handovers {@times(offsets)}") }
+  if @is_exact { text.add(" --exact") }
+  text
+}
+
+data Plan { name: Text, ward: Ward }
+
+fn Request.plan(self, name: Str, has_round: fn(Int) -> Bool) -> Plan {
+  var ward = Ward { ..@ward, holds_calls: true }
+  for offset in 0..@size() { ward.quarters[offset].has_round = has_round(offset) }
+  Plan { name, ward }
+}
+
+fn Request.plans(self) -> List<Plan> {
+  var intervals = copy @every
+  if @every.is_empty() and @rounds.is_empty() and @limit >= 15 { intervals.push(@limit / 15) }
+
+  var plans: List<Plan> = [
+    Plan { name: "as they come", ward: Ward { ..@ward, holds_calls: false } },
+  ]
+  for interval in intervals {
+    plans.push(@plan("in rounds every {length(interval * 15)}", offset => offset % interval == 0))
+  }
+
+  for offsets in @rounds {
+    plans.push(@plan("in rounds at {@times(offsets)}", offset => offsets.has(offset)))
+  }
+
+  plans
+}
+
+// The complaint about the first plan under which a call could wait too long.
+pub fn Request.refusal(self) -> Text? {
+  for plan in @plans() {
+    for offset in 0..@size() {
+      wait = plan.ward.wait_minutes(offset)
+      if wait > @limit {
+        stretch = "from {@time(offset)} to {@time(offset + wait / 15)}"
+        return "routine calls {plan.name} could wait {stretch}, but the limit is {length(@limit)}"
+      }
+    }
+  }
+
+  none
+}
+
+// One handover under one plan, which is given by its position.
+data Choice { plan: Int, handover: Int, first: Odds, second: Odds }
+
+fn Request.choices(self) -> List<Choice> {
+  var choices = List<Choice>()
+  for position, plan in @plans() {
+    for handover in 1..@size() {
+      if @handovers.is_empty() or @handovers.any(offsets => offsets.has(handover)) {
+        choices.push(Choice {
+          plan: position,
+          handover,
+          first: plan.ward.odds(:first(handover)),
+          second: plan.ward.odds(:second(handover)),
+        })
+      }
+    }
+  }
+
+  choices
+}
+
+// All of one night's odds are out of the same number, so this only compares their ways.
+fn Request.fairest(self, choices: [Choice]) -> Choice {
+  choices.min_by(choice => {
+    (first, second) = (choice.first.at_least(@goal), choice.second.at_least(@goal))
+    unevenness = (@size() - 2 * choice.handover).abs()
+    (-min(first, second), -max(first, second), choice.plan, unevenness, choice.handover)
+  }) else panic("every night has a handover")
+}
+
+fn Request.show(self, odds: Odds, ways: Int) -> Text {
+  if @is_exact { odds.fraction(ways) } else { odds.percentage(ways) }
+}
+
+fn Request.chance_of_goal(self, odds: Odds) -> Text { @show(odds, odds.at_least(@goal)) }
+
+fn Request.row(self, choice: Choice) -> List<Text> {
+  [@time(choice.handover), @chance_of_goal(choice.first), @chance_of_goal(choice.second)]
+}
+
+// The cells on each line of the report. A sentence is one cell, and a blank line has none.
+pub fn Request.report(self) -> List<List<Text>> {
+  (plans, choices) = (@plans(), @choices())
+  best = @fairest(choices)
+  (goal, time, name) = (length(@goal * 15), @time(best.handover), plans[best.plan].name)
+
+  var lines: List<List<Text>> = [
+    ["Chance of {goal} of unbroken sleep between {@time(0)} and {@time(@size())}"],
+    [],
+    ["Routine calls", "No handover", "Fairest handover", "First physician", "Second physician"],
+  ]
+  for position, plan in plans {
+    fairest = @fairest(choices.filter(choice => choice.plan == position))
+    lines.push([plan.name, @chance_of_goal(plan.ward.odds(:alone))] + @row(fairest))
+  }
+
+  worse_off = @show(best.first, min(best.first.at_least(@goal), best.second.at_least(@goal)))
+  lines.append([
+    [],
+    ["Fairest: hand over at {time}, with routine calls {name}."],
+    ["The worse-off physician's chance is {worse_off}."],
+    [],
+    ["Chance of {goal} by handover time, with routine calls {name}"],
+    [],
+    ["Handover", "First physician", "Second physician"],
+  ])
+  for choice in choices.filter(choice => choice.plan == best.plan) {
+    var row = @row(choice)
+    if choice == best { row.push("<- fairest") }
+    lines.push(row)
+  }
+
+  lines.append([
+    [],
+    ["Chance of each longest rest, in whole quarter hours, with the handover at {time}"],
+    [],
+    ["Longest rest", "First physician", "or longer", "Second physician", "or longer"],
+  ])
+  for rest in 0..=@size() {
+    if best.first.ways_by_quarters[rest] + best.second.ways_by_quarters[rest] == 0 { continue }
+    var row: List<Text> = [length(rest * 15)]
+    for odds in [best.first, best.second] {
+      row.append([@show(odds, odds.ways_by_quarters[rest]), @show(odds, odds.at_least(rest))])
+    }
+
+    lines.push(row)
+  }
+
+  lines
+}
+
+fn between(edit rng: Rng, low: Int, high: Int) -> Int { low + rng.below(high - low + 1) }
+
+// Any number of calls may be certain, but few are in doubt, since each doubles the nights to list.
+fn draw_ward(edit rng: Rng) -> Ward {
+  size = between(edit rng, 2, 18)
+  (urgent_tenths, routine_tenths) = ([0, 0, 0, 2][rng.below(4)], [0, 0, 3, 10][rng.below(4)])
+  var quarters = List.filled_by(size, _ => Quarter {
+    urgent: if rng.below(10) < urgent_tenths { 3 } else { 0 },
+    routine: if rng.below(10) < routine_tenths { 3 } else { 0 },
+    has_round: false,
+  })
+
+  for _ in 0..between(edit rng, 0, 8) {
+    edit quarter = quarters[rng.below(size)]
+    thirds = between(edit rng, 1, 2)
+    if rng.below(3) == 0 { quarter.urgent = thirds } else { quarter.routine = thirds }
+  }
+
+  is_slow = rng.below(2) == 0
+  Ward {
+    quarters,
+    holds_calls: false,
+    urgent_minutes: between(edit rng, 1, if is_slow { 50 } else { 15 }),
+    routine_minutes: between(edit rng, 1, if is_slow { 50 } else { 5 }),
+    settle_minutes: between(edit rng, 0, if is_slow { 35 } else { 10 }),
+    handover_minutes: if rng.below(2) == 0 { 0 } else { between(edit rng, 1, 35) },
+  }
+}
+
+// An option that's given up to twice. Its offsets are in no order, and may repeat.
+fn draw_offsets(edit rng: Rng, low: Int, high: Int) -> List<List<Int>> {
+  List.filled_by(max(between(edit rng, -1, 2), 0), _ => {
+    List.filled_by(between(edit rng, 1, 5), _ => between(edit rng, low, high))
+  })
+}
+
+pub fn draw(edit rng: Rng) -> Request {
+  ward = draw_ward(edit rng)
+  size = ward.quarters.size
+  request = Request {
+    start: if rng.below(2) == 0 { rng.below(1440) } else { 1440 - 15 * between(edit rng, 1, size) },
+    ward,
+    goal: between(edit rng, 1, size + 1),
+    limit: rng.below(15 * size + 30),
+    every: List.filled_by(max(between(edit rng, -1, 2), 0), _ => between(edit rng, 1, size + 1)),
+    rounds: draw_offsets(edit rng, 0, size),
+    handovers: draw_offsets(edit rng, 1, size - 1),
+    is_exact: rng.below(3) > 0,
+  }
+
+  if request.every.is_empty() and request.rounds.is_empty() { return request }
+
+  // The limit is mostly at the longest wait, or a minute from it.
+  waits = request.plans().flat_map(plan => List.filled_by(size, at => plan.ward.wait_minutes(at)))
+  longest = waits.max() else panic("a night has quarter hours")
+  Request {
+    ..request,
+    limit: [longest - 1, longest, longest, longest, longest + 1, 1440][rng.below(6)],
+  }
+}
