@@ -17,6 +17,16 @@ pub fn Night.end(self) -> Time { @time_at(@quarters.size) }
 
 // Returns none unless one of the night's quarter hours starts at that time, or the night ends then.
 pub fn Night.offset_of(self, time: Time) -> Size? {
+  claim if result is some(found) { found <= @quarters.size and @time_at(found) == time }
+  claim if result is none {
+    every offset in 0..=@quarters.size { @time_at(offset) != time }
+  }
+
+  // No two quarter hours start at the same time, and a whole day's end is taken as its start.
+  claim every offset in 0..@quarters.size {
+    if @time_at(offset) == time { result == offset }
+  }
+
   for offset in 0..=@quarters.size {
     if @time_at(offset) == time { return offset }
   }

@@ -1,9 +1,10 @@
 // The command line, and the question that it asks about a night.
 import cli
+import ./asked
 import ./clock { Minutes, Time, duration, minutes_per_day, minutes_per_quarter }
 import ./night { Night }
 import ./shift { CallMinutes, Handling, Shift }
-import ./switchboard { Plan }
+import ./switchboard { Plan, keeps_limit }
 
 // Gives the exact chance that on-call physicians get an unbroken stretch of sleep.
 // FILE is a CSV with the columns time, urgent and routine: a row for each quarter hour of the
@@ -56,7 +57,20 @@ pub Times is FromText {
   }
 }
 
-pub data NamedPlan { name: Text, plan: Plan }
+// A way to treat routine calls, as the scheduler would put it.
+pub type Schedule = as_they_come | rounds_every(QuarterHours) | rounds_at(Times)
+
+pub Schedule is Shown {
+  fn text(self) -> Text {
+    match self {
+      :as_they_come => "as they come"
+      :rounds_every(interval) => "in rounds every {duration(interval)}"
+      :rounds_at(times) => "in rounds at {times}"
+    }
+  }
+}
+
+pub data NamedPlan { name: Schedule, plan: Plan }
 
 // What to compare. `goal` is in quarter hours, and `handovers` are offsets, in order.
 pub data Question {
@@ -76,32 +90,39 @@ pub fn Question.shift(self, plan: Plan) -> Shift {
 pub data InvalidOption { message: Text }
 
 pub fn Options.question(self, night: Night) -> Question {
+  // The plans are just those that were asked for, and each does what its name says.
+  claim if succeeds {
+    every schedule: Schedule {
+      result.plans.any(named => named.name == schedule) == asked.for_schedule(self, schedule)
+    }
+  }
+
+  claim if succeeds {
+    every named in result.plans { named.plan.routings == asked.routings(named.name, night) }
+  }
+
+  // Under none of them can a routine call wait beyond --limit.
+  claim if succeeds {
+    every named in result.plans { keeps_limit(named.plan.routings, @limit) }
+  }
+
   Question {
     night,
     handling: Handling { urgent: @urgent, routine: @routine, settle: @settle, handover: @briefing },
     goal: @goal / minutes_per_quarter,
-    plans: @plans(night),
+    plans: @schedules().map(name => NamedPlan { name, plan: name.plan(night, @limit) }),
     handovers: @handover_offsets(night),
   }
 }
 
-// The first plan is always to hold nothing, which the others are compared with.
-fn Options.plans(self, night: Night) -> List<NamedPlan> {
-  size = night.quarters.size
-  var plans = List<NamedPlan>()
-  plans.push(NamedPlan { name: "as they come", plan: Plan.without_rounds(size, @limit) })
-  for interval in @intervals() {
-    var offsets = List<Size>()
-    for offset in 0..size by interval / minutes_per_quarter { offsets.push(offset) }
-    plans.push(plan_rounds("in rounds every {duration(interval)}", night, offsets, @limit))
-  }
+// The first is always to hold nothing, which the others are compared with.
+fn Options.schedules(self) -> List<Schedule> {
+  claim every schedule: Schedule { result.has(schedule) == asked.for_schedule(self, schedule) }
 
-  for times in @rounds {
-    offsets = times.list.map(time => find_offset("--rounds", night, time))
-    plans.push(plan_rounds("in rounds at {times}", night, offsets, @limit))
-  }
-
-  plans
+  var schedules: List<Schedule> = [:as_they_come]
+  for interval in @intervals() { schedules.push(:rounds_every(interval)) }
+  for times in @rounds { schedules.push(:rounds_at(times)) }
+  schedules
 }
 
 fn Options.intervals(self) -> List<QuarterHours> {
@@ -110,15 +131,35 @@ fn Options.intervals(self) -> List<QuarterHours> {
   if widest == 0 { [] } else { [widest] }
 }
 
-fn plan_rounds(name: Str, night: Night, offsets: [Size], limit: Minutes) -> NamedPlan {
-  plan = Plan.with_rounds(night.quarters.size, offsets, limit) catch wait {
-    stretch = "from {night.time_at(wait.from)} to {night.time_at(wait.until)}"
-    fail InvalidOption {
-      message: "routine calls {name} could wait {stretch}, but the limit is {duration(limit)}",
-    }
+fn Schedule.plan(self, night: Night, limit: Minutes) -> Plan {
+  claim if succeeds {
+    result.limit == limit and result.routings == asked.routings(self, night)
   }
 
-  NamedPlan { name, plan }
+  size = night.quarters.size
+  var rounds = List<Size>()
+  match self {
+    :as_they_come => return Plan.without_rounds(size, limit)
+    :rounds_every(interval) => {
+      for offset in 0..size by interval / minutes_per_quarter { rounds.push(offset) }
+    }
+    :rounds_at(times) => rounds = times.list.map(time => find_offset("--rounds", night, time))
+  }
+
+  prove if self is :rounds_every(interval) {
+    every offset in 0..size { rounds.has(offset) == (offset % (interval / 15) == 0) }
+  }
+
+  prove if self is :rounds_at(times) {
+    every offset in 0..size { rounds.has(offset) == times.list.has(night.time_at(offset)) }
+  }
+
+  Plan.with_rounds(size, rounds, limit) catch wait {
+    stretch = "from {night.time_at(wait.from)} to {night.time_at(wait.until)}"
+    fail InvalidOption {
+      message: "routine calls {self} could wait {stretch}, but the limit is {duration(limit)}",
+    }
+  }
 }
 
 fn Options.handover_offsets(self, night: Night) -> List<Size> {

@@ -40,7 +40,7 @@ fn summary(question: Question, comparisons: [Comparison], style: Style) -> Text 
   night = question.night
   for index, comparison in comparisons {
     rows.push([
-      question.plans[index].name,
+      "{question.plans[index].name}",
       style.show(comparison.alone),
       "{night.time_at(comparison.fairest.handover)}",
       style.show(comparison.fairest.first),

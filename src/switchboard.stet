@@ -34,8 +34,12 @@ pub fn dispatch(held: Size, calls: Calls, routing: Routing) -> Dispatch {
 // The routing for each quarter hour of a night. Calls that are still held when the night ends are
 // put through then.
 pub type Plan { pub readonly routings: List<Routing>, pub readonly limit: Minutes }
-  // No routine call waits beyond the limit.
-  claim every offset in 0..@routings.size { longest_wait(@routings, offset) <= @limit }
+  claim keeps_limit(@routings, @limit)
+
+// Whether no routine call can wait beyond the limit.
+pub spec fn keeps_limit(routings: [Routing], limit: Int) -> Bool {
+  every offset in 0..routings.size { longest_wait(routings, offset) <= limit }
+}
 
 // The minutes that a routine call waits, if it comes at the very start of this quarter hour.
 pub spec fn longest_wait(routings: [Routing], offset: Int) -> Int {
