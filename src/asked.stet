@@ -2,7 +2,23 @@
 // it calls just `Night.time_at`, which gives the time on the clock at an offset.
 import ./night { Night }
 import ./options { Options, Schedule }
+import ./shift { Handling }
 import ./switchboard { Routing }
+
+pub spec fn handling(options: Options) -> Handling {
+  Handling {
+    urgent: options.urgent,
+    routine: options.routine,
+    settle: options.settle,
+    handover: options.briefing,
+  }
+}
+
+pub spec fn for_handover(options: Options, night: Night, offset: Int) -> Bool {
+  0 < offset < night.quarters.size
+    and (options.handovers.is_empty()
+      or any times in options.handovers { times.list.has(night.time_at(offset)) })
+}
 
 pub spec fn for_schedule(options: Options, schedule: Schedule) -> Bool {
   match schedule {

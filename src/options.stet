@@ -90,6 +90,17 @@ pub fn Question.shift(self, plan: Plan) -> Shift {
 pub data InvalidOption { message: Text }
 
 pub fn Options.question(self, night: Night) -> Question {
+  claim if succeeds {
+    result.night == night and result.handling == asked.handling(self) and result.goal * 15 == @goal
+  }
+
+  // The handovers are just those that were asked for, which by default is every quarter hour.
+  claim if succeeds {
+    every offset: Size {
+      result.handovers.has(offset) == asked.for_handover(self, night, offset)
+    }
+  }
+
   // The plans are just those that were asked for, and each does what its name says.
   claim if succeeds {
     every schedule: Schedule {
@@ -163,11 +174,22 @@ fn Schedule.plan(self, night: Night, limit: Minutes) -> Plan {
 }
 
 fn Options.handover_offsets(self, night: Night) -> List<Size> {
+  claim if succeeds {
+    every offset: Size {
+      result.has(offset) == asked.for_handover(self, night, offset)
+    }
+  }
+
   size = night.quarters.size
   if @handovers.is_empty() { return List.filled_by(size - 1, index => index + 1) }
 
   var offsets = List<Size>()
-  for time in @handovers.flat_map(times => times.list) {
+  times = @handovers.flat_map(given => given.list)
+  for position, time in times {
+    invariant every offset: Size {
+      offsets.has(offset) == (0 < offset < size and times[..position].has(night.time_at(offset)))
+    }
+
     offset = find_offset("--handovers", night, time)
     if offset == 0 or offset == size {
       fail InvalidOption {
@@ -176,6 +198,10 @@ fn Options.handover_offsets(self, night: Night) -> List<Size> {
     }
 
     offsets.push_unique(offset)
+  }
+
+  prove every time: Time {
+    times.has(time) == any given in @handovers { given.list.has(time) }
   }
 
   offsets.sorted()
