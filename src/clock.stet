@@ -9,7 +9,7 @@ pub const quarters_per_day = minutes_per_day / minutes_per_quarter
 pub type Minutes = Int where 0 <= it <= minutes_per_day
 
 // A time on the 24-hour clock, with no date.
-pub type Time { since_midnight: Int } where 0 <= since_midnight < minutes_per_day
+pub type Time { pub readonly since_midnight: Int } where 0 <= since_midnight < minutes_per_day
 
 pub Time is Shown {
   fn text(self) -> Text {

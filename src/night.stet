@@ -11,20 +11,29 @@ pub data Forecast { urgent: Chance, routine: Chance }
 pub data Night { start: Time, quarters: List<Forecast> }
   where 2 <= quarters.size <= quarters_per_day
 
-pub fn Night.time_at(self, offset: Int) -> Time { @start.plus_quarters(offset) }
+// Whether the clock shows this time at this offset.
+pub spec fn Night.is_at(self, offset: Int, time: Time) -> Bool {
+  time.since_midnight == (@start.since_midnight + offset * 15).floor_mod(24 * 60)
+}
+
+pub fn Night.time_at(self, offset: Int) -> Time {
+  claim @is_at(offset, result)
+
+  @start.plus_quarters(offset)
+}
 
 pub fn Night.end(self) -> Time { @time_at(@quarters.size) }
 
 // Returns none unless one of the night's quarter hours starts at that time, or the night ends then.
 pub fn Night.offset_of(self, time: Time) -> Size? {
-  claim if result is some(found) { found <= @quarters.size and @time_at(found) == time }
+  claim if result is some(found) { found <= @quarters.size and @is_at(found, time) }
   claim if result is none {
-    every offset in 0..=@quarters.size { @time_at(offset) != time }
+    every offset in 0..=@quarters.size { not @is_at(offset, time) }
   }
 
   // No two quarter hours start at the same time, and a whole day's end is taken as its start.
   claim every offset in 0..@quarters.size {
-    if @time_at(offset) == time { result == offset }
+    if @is_at(offset, time) { result == offset }
   }
 
   for offset in 0..=@quarters.size {

@@ -117,6 +117,18 @@ pub fn Options.question(self, night: Night) -> Question {
     every named in result.plans { keeps_limit(named.plan.routings, @limit) }
   }
 
+  // Options are only refused for a reason, and the defaults never are.
+  claim succeeds == (asked.schedules_suit(self, night) and asked.handovers_suit(self, night))
+  claim if @every.is_empty() and @rounds.is_empty() and @handovers.is_empty() { succeeds }
+
+  prove every interval: QuarterHours {
+    if interval <= @limit {
+      keeps_limit(asked.routings(:rounds_every(interval), night), @limit)
+    }
+  } by {
+    asked.interval_is_longest_wait(interval, night)
+  }
+
   Question {
     night,
     handling: Handling { urgent: @urgent, routine: @routine, settle: @settle, handover: @briefing },
@@ -143,6 +155,7 @@ fn Options.intervals(self) -> List<QuarterHours> {
 }
 
 fn Schedule.plan(self, night: Night, limit: Minutes) -> Plan {
+  claim succeeds == asked.schedule_suits(self, night, limit)
   claim if succeeds {
     result.limit == limit and result.routings == asked.routings(self, night)
   }
@@ -162,7 +175,9 @@ fn Schedule.plan(self, night: Night, limit: Minutes) -> Plan {
   }
 
   prove if self is :rounds_at(times) {
-    every offset in 0..size { rounds.has(offset) == times.list.has(night.time_at(offset)) }
+    every offset in 0..size {
+      rounds.has(offset) == asked.includes(times.list, night, offset)
+    }
   }
 
   Plan.with_rounds(size, rounds, limit) catch wait {
@@ -174,6 +189,7 @@ fn Schedule.plan(self, night: Night, limit: Minutes) -> Plan {
 }
 
 fn Options.handover_offsets(self, night: Night) -> List<Size> {
+  claim succeeds == asked.handovers_suit(self, night)
   claim if succeeds {
     every offset: Size {
       result.has(offset) == asked.for_handover(self, night, offset)
@@ -187,8 +203,11 @@ fn Options.handover_offsets(self, night: Night) -> List<Size> {
   times = @handovers.flat_map(given => given.list)
   for position, time in times {
     invariant every offset: Size {
-      offsets.has(offset) == (0 < offset < size and times[..position].has(night.time_at(offset)))
+      offsets.has(offset)
+        == (0 < offset < size and asked.includes(times[..position], night, offset))
     }
+
+    invariant every earlier in times[..position] { asked.splits_night(earlier, night) }
 
     offset = find_offset("--handovers", night, time)
     if offset == 0 or offset == size {
@@ -197,6 +216,8 @@ fn Options.handover_offsets(self, night: Night) -> List<Size> {
       }
     }
 
+    prove 0 < offset < size and night.is_at(offset, time)
+    prove asked.splits_night(time, night)
     offsets.push_unique(offset)
   }
 

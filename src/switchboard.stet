@@ -54,6 +54,14 @@ pub spec fn next_release(routings: [Routing], offset: Int) -> Int {
   if routings.get(offset) == :hold { next_release(routings, offset + 1) } else { offset }
 }
 
+pub proof fn release_is_no_later(routings: [Routing], offset: Int, release: Int) {
+  require offset <= release and routings.get(release) != :hold
+  claim next_release(routings, offset) <= release
+  decreases release - offset
+
+  if offset < release { release_is_no_later(routings, offset + 1, release) }
+}
+
 pub fn Plan.without_rounds(quarters: Size, limit: Minutes) -> Plan {
   claim result.limit == limit and result.routings.size == quarters
   claim every routing in result.routings { routing == :put_through }
@@ -72,6 +80,13 @@ pub fn Plan.with_rounds(quarters: Size, rounds: [Size], limit: Minutes) -> Plan 
       routing == if rounds.has(offset) { :round } else { :hold }
     }
   }
+
+  // They're only refused if a call could wait too long.
+  claim succeeds == keeps_limit(
+    range_list(0, quarters)
+      .map(offset => if rounds.has(offset) { Routing.round } else { Routing.hold }),
+    limit,
+  )
 
   routings = List.filled_by(quarters, offset => {
     if rounds.has(offset) { Routing.round } else { Routing.hold }
