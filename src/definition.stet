@@ -92,3 +92,11 @@ pub spec fn is_exact(chance: Chance, shift: Shift, goal: Int) -> Bool {
   chance.ways.value() == ways_to_rest(shift, 0, bedtime(), goal)
     and chance.out_of.value() == ways_in_all(shift, 0)
 }
+
+// The ways that the physician who has fewer of them can rest, if they split this shift.
+pub spec fn ways_for_worse_off(whole: Shift, handover: Size, goal: Int) -> Int {
+  min(
+    ways_to_rest(Shift { ..whole, duty: :until(handover) }, 0, bedtime(), goal),
+    ways_to_rest(Shift { ..whole, duty: :from(handover) }, 0, bedtime(), goal),
+  )
+}

@@ -8,7 +8,15 @@ import ./shift { Shift }
 // Each physician's chance of the goal, if they hand over at this offset.
 pub data Split { handover: Size, first: Chance, second: Chance }
 
+pub spec fn Split.is_exact_for(self, whole: Shift, goal: Int) -> Bool {
+  is_exact(@first, Shift { ..whole, duty: :until(@handover) }, goal)
+    and is_exact(@second, Shift { ..whole, duty: :from(@handover) }, goal)
+}
+
 pub fn Split.worse_off(self) -> Chance {
+  claim result == @first or result == @second
+  claim result.is_at_most(@first) and result.is_at_most(@second)
+
   if @first.compare(@second) <= 0 { @first } else { @second }
 }
 
@@ -60,22 +68,22 @@ pub fn find_fairest(splits: [Split]) -> Size {
 // The odds under one plan for routine calls: for a physician alone, and for each handover.
 pub data Comparison { alone: Chance, splits: List<Split>, fairest: Split }
 
-// Tries each way to split a shift that would otherwise be one physician's.
-pub fn compare(whole: Shift, handovers: [Size], goal: Size) -> Comparison {
-  require whole.duty == :all_night and not handovers.is_empty()
-  claim is_exact(result.alone, whole, goal)
-
+pub spec fn Comparison.is_right_for(self, whole: Shift, handovers: [Size], goal: Int) -> Bool {
   // Every time that was asked for is compared, by each physician's true chance.
-  claim result.splits.size == handovers.size
-  claim every position, split in result.splits {
-    split.handover == handovers[position]
-      and is_exact(split.first, Shift { ..whole, duty: :until(split.handover) }, goal)
-      and is_exact(split.second, Shift { ..whole, duty: :from(split.handover) }, goal)
+  compares_all = @splits.size == handovers.size and every position, split in @splits {
+    split.handover == handovers[position] and split.is_exact_for(whole, goal)
   }
 
   // The chosen one is among them, and none is better for the worse-off physician.
-  claim result.splits.has(result.fairest)
-  claim every split in result.splits { result.fairest.is_as_fair_as(split) }
+  chooses_best = @splits.has(@fairest) and every split in @splits { @fairest.is_as_fair_as(split) }
+
+  is_exact(@alone, whole, goal) and compares_all and chooses_best
+}
+
+// Tries each way to split a shift that would otherwise be one physician's.
+pub fn compare(whole: Shift, handovers: [Size], goal: Size) -> Comparison {
+  require whole.duty == :all_night and not handovers.is_empty()
+  claim result.is_right_for(whole, handovers, goal)
 
   splits = parallel.map(handovers, handover => Split {
     handover,

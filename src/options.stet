@@ -79,10 +79,13 @@ pub data Question {
   goal: Size,
   plans: List<NamedPlan>,
   handovers: List<Size>,
-}
+} where every named in plans { named.plan.routings.size == night.quarters.size }
 
 // The night as one physician would have it under this plan.
 pub fn Question.shift(self, plan: Plan) -> Shift {
+  // The claims about the advice call this, so they wouldn't notice a slip in it.
+  claim result.night == @night and result.plan == plan and result.handling == @handling
+
   Shift { night: @night, plan, handling: @handling, duty: :all_night }
 }
 

@@ -1,5 +1,6 @@
 // Answers the scheduler's question, as text.
 import unicode
+import ./advice { Advice, is_fairest }
 import ./chance { Chance }
 import ./clock { duration, minutes_per_quarter }
 import ./handover { Comparison, Split }
@@ -18,11 +19,7 @@ fn Style.show(self, chance: Chance) -> Text {
 
 // Compares the plans, and then goes into detail on the fairest one.
 pub fn write(question: Question, style: Style) -> Text {
-  comparisons = question.plans.map(named => {
-    handover.compare(question.shift(named.plan), question.handovers, question.goal)
-  })
-
-  best = handover.find_fairest(comparisons.map(comparison => comparison.fairest))
+  Advice { comparisons, best } = advice.advise(question)
   plan = question.plans[best]
   [
     summary(question, comparisons, style),
@@ -33,6 +30,8 @@ pub fn write(question: Question, style: Style) -> Text {
 }
 
 fn summary(question: Question, comparisons: [Comparison], style: Style) -> Text {
+  proved require advice.compares_every_plan(question, comparisons)
+
   var rows: List<List<Text>> = [
     ["Routine calls", "No handover", "Fairest handover", "First physician", "Second physician"],
   ]
@@ -53,6 +52,8 @@ fn summary(question: Question, comparisons: [Comparison], style: Style) -> Text 
 }
 
 fn verdict(question: Question, plan: NamedPlan, fairest: Split, style: Style) -> Text {
+  proved require is_fairest(question, plan, fairest)
+
   """
     Fairest: hand over at {question.night.time_at(fairest.handover)}, with routine calls {plan.name}.
     The worse-off physician's chance is {style.show(fairest.worse_off())}.
@@ -66,6 +67,13 @@ fn handover_times(
   comparison: Comparison,
   style: Style,
 ) -> Text {
+  proved require is_fairest(question, plan, comparison.fairest)
+  proved require comparison.is_right_for(
+    question.shift(plan.plan),
+    question.handovers,
+    question.goal,
+  )
+
   var rows: List<List<Text>> = [["Handover", "First physician", "Second physician"]]
   for split in comparison.splits {
     time = question.night.time_at(split.handover)
@@ -81,6 +89,8 @@ fn handover_times(
 }
 
 fn longest_rests(question: Question, plan: NamedPlan, fairest: Split, style: Style) -> Text {
+  proved require is_fairest(question, plan, fairest)
+
   whole = question.shift(plan.plan)
   firsts = odds.longest_rests(whole.with_duty(:until(fairest.handover)))
   seconds = odds.longest_rests(whole.with_duty(:from(fairest.handover)))
