@@ -1,5 +1,7 @@
 // Defines the odds that the program has to find, by trying every way that a night can go. Only
 // claims use this. It calls none of the code that it's the measure of.
+part harms
+
 import ./chance { Chance }
 import ./night { Forecast }
 import ./shift { Shift }

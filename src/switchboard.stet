@@ -49,6 +49,7 @@ pub spec fn longest_wait(routings: [Routing], offset: Int) -> Int {
 
 // The first offset, from this one on, at which held calls are put through.
 pub spec fn next_release(routings: [Routing], offset: Int) -> Int {
+  claim result >= offset and routings.get(result) != :hold
   decreases routings.size - offset
 
   if routings.get(offset) == :hold { next_release(routings, offset + 1) } else { offset }
