@@ -1,3 +1,5 @@
+import ./model { Odds }
+
 fn read(text: Str) -> Chance { parse(text) else panic("{text} is a chance") }
 
 test "a decimal, a percentage and a fraction are read exactly" {
@@ -5,6 +7,24 @@ test "a decimal, a percentage and a fraction are read exactly" {
   expect read(each("0", "0.0", "0%", "0/7")).fraction() == "0"
   expect read(each("1", "1.000", "100%", "7/7")).fraction() == "1"
   expect read("0.33333333333333333333").fraction() == "33333333333333333333/100000000000000000000"
+}
+
+fn reduced(ways: Int, out_of: Int) -> Text {
+  common = ways.gcd(out_of)
+  if common == out_of { "{ways / common}" } else { "{ways / common}/{out_of / common}" }
+}
+
+type Millionths = Int where 0 <= it <= 1_000_000
+
+test "any chance is read exactly, in each way of writing it" (millionths: Millionths, zeros: u8) {
+  padding = "0".repeat(zeros)
+  for text in [
+    "{millionths / 1_000_000}.{(millionths % 1_000_000).zero_pad(6)}{padding}",
+    "{millionths / 10_000}.{(millionths % 10_000).zero_pad(4)}{padding}%",
+    "{millionths}{padding}/1000000{padding}",
+  ] {
+    expect read(text).fraction() == reduced(millionths, 1_000_000)
+  }
 }
 
 test "what isn't from 0 to 1 is refused" {
@@ -29,6 +49,19 @@ test "rounding never makes something look certain or impossible" {
   expect read("0.004%").percentage() == "<0.01%"
   expect read("99.995%").percentage() == ">99.99%"
   expect read("1").percentage() == "100.00%"
+}
+
+// A real night's chances are out of a number with hundreds of digits, and aren't reduced.
+test "a chance is shown the same, however large its terms" (for_it: u16, against: u16, power: u8) {
+  (ways, out_of) = (Int(for_it), Int(for_it) + Int(against) + 1)
+  scale = Nat.from_u64(1_000_003).pow(power)
+  large = Chance {
+    ways: Nat.from_u64(u64(ways)).mul(scale),
+    out_of: Nat.from_u64(u64(out_of)).mul(scale),
+  }
+
+  expect large.fraction() == reduced(ways, out_of)
+  expect large.percentage() == Odds { ways_by_quarters: [], out_of }.percentage(ways)
 }
 
 test "chances compare by their value" {

@@ -154,6 +154,19 @@ test "the forecast can come from standard input" with scenarios {
   })
 }
 
+test "every length of time may be a whole day" with scenarios {
+  with_tool(() => {
+    options = "- --urgent 1440 --routine 1440 --settle 1440 --briefing 1440 --limit 1440"
+    forecast = night_csv(repeated(96, "1,1"))
+    output = run_command("{options} --goal 1440 --handovers 11:00", input: forecast).stdout
+    expect output.contains("The worse-off physician's chance is 0.00%.")
+    expect table_rows(output, 2) == [
+      ["0m", "100.00%", "100.00%", "0.00%", "100.00%"],
+      ["12h", "0.00%", "0.00%", "100.00%", "100.00%"],
+    ]
+  })
+}
+
 test "rounds that would break the limit are refused" with scenarios {
   with_tool(() => {
     expect run_command("{short_night} --limit 59 --every 60") == refusal(

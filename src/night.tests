@@ -47,6 +47,11 @@ test "a missing column is refused" {
   expect problem("time,urgent\n23:00,0\n23:15,0\n").contains("routine")
 }
 
+test "cells that could be taken for the wrong column are refused" {
+  expect problem(night_csv(["0,1,0,2", "0,1,0,2"])).contains("number of cells")  // Decimal commas.
+  expect problem("time,urgent,routine,urgent\n23:00,0,0,1\n23:15,0,0,1\n").contains("same name")
+}
+
 test "a damaged file is read or refused" (position: u16, new_byte: u8?) {
   var bytes = copy night_csv(["0.1,25%", "1/3,0", "1,.5"]).bytes
   index = Int(position) % bytes.size

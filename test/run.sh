@@ -36,5 +36,10 @@ expect_text err "isn't UTF-8"
 expect_exit 2 "$PROGRAM" missing $options
 expect_text err 'no such file or folder'
 
+if [ -w /dev/full ]; then
+  expect_exit 3 sh -c '"$@" > /dev/full' sh "$PROGRAM" night.csv $options
+  expect_text err 'the output is incomplete'
+fi
+
 expect_exit 0 "$PROGRAM" --help
 expect_text out usage
