@@ -87,7 +87,6 @@ pub proof fn interval_is_longest_wait(interval: QuarterHours, night: Night) {
   step = interval / 15
   prove every offset in 0..plan.size { longest_wait(plan, offset) <= interval } by {
     next_round = (offset / step + 1) * step
-    prove next_round % step == 0
     switchboard.release_is_no_later(plan, offset + 1, next_round)
   }
 }

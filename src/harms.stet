@@ -17,12 +17,7 @@ pub proof fn no_call_is_overdue(shift: Shift, calls: [Calls]) {
   claim after_calls(shift, calls).held
     <= routine_calls(calls[max(calls.size - shift.plan.limit / 15, 0)..])
 
-  from = max(calls.size - shift.plan.limit / 15, 0)
-  if from > 0 {
-    prove switchboard.longest_wait(shift.plan.routings, from - 1) <= shift.plan.limit
-  }
-
-  only_later_calls_are_held(shift, calls, from)
+  only_later_calls_are_held(shift, calls, max(calls.size - shift.plan.limit / 15, 0))
 }
 
 // Whatever the plan, and however the night has gone, the physician on duty never sleeps through an

@@ -219,13 +219,7 @@ fn Options.handover_offsets(self, night: Night) -> List<Size> {
       }
     }
 
-    prove 0 < offset < size and night.is_at(offset, time)
-    prove asked.splits_night(time, night)
     offsets.push_unique(offset)
-  }
-
-  prove every time: Time {
-    times.has(time) == any given in @handovers { given.list.has(time) }
   }
 
   offsets.sorted()

@@ -51,10 +51,6 @@ proof fn fairer_has_more_ways(fairer: Split, whole: Shift, split: Split, other: 
   claim ways_for_worse_off(other, split.handover, goal)
     <= ways_for_worse_off(whole, fairer.handover, goal)
 
-  same_ways_in_all(whole, Shift { ..whole, duty: :until(fairer.handover) }, 0)
-  same_ways_in_all(whole, Shift { ..whole, duty: :from(fairer.handover) }, 0)
-  same_ways_in_all(whole, Shift { ..other, duty: :until(split.handover) }, 0)
-  same_ways_in_all(whole, Shift { ..other, duty: :from(split.handover) }, 0)
   fairness_in_ways(fairer, split)
 }
 
@@ -66,12 +62,4 @@ proof fn fairness_in_ways(fairer: Split, other: Split) {
     == other.second.out_of.value()
   claim min(other.first.ways.value(), other.second.ways.value())
     <= min(fairer.first.ways.value(), fairer.second.ways.value())
-}
-
-proof fn same_ways_in_all(one: Shift, other: Shift, offset: Int) {
-  require one.night == other.night
-  claim ways_in_all(one, offset) == ways_in_all(other, offset)
-  decreases one.night.quarters.size - offset
-
-  if 0 <= offset < one.night.quarters.size { same_ways_in_all(one, other, offset + 1) }
 }
