@@ -17,7 +17,9 @@
 3. No call is lost, or given to both physicians.
 4. Every chance is exact: it's what you'd get by listing every night that could happen.
 5. Each physician's longest-rest chances total exactly one.
-6. The chosen handover gives the worse-off physician the best chance among the times compared.
+6. The chosen handover gives the worse-off physician the best chance among the times compared, and
+   the "Fairest:" line gives the best among all the plans and times compared.
+7. Every plan and handover time that's asked for is compared, or else the command is refused.
 
 ## Other rules that a user would notice
 - A night has from 2 to 96 quarter hours, and may cross midnight. On a night when the clocks change,
@@ -35,6 +37,7 @@
   change its chance. A goal that's longer than the night has a chance of zero.
 - If handovers tie for the worse-off physician, the one that's better for the other wins, then the
   one nearest the middle of the night, and then the earlier one.
+- The report lists "as they come", then each `--every` and then each `--rounds`, in the order given.
 - Plans are ranked by the same two chances, and a tie goes to the first in the report. So routine
   calls are only held if that helps someone.
 - 100.00% means certain and 0.00% impossible. A chance that would round to either is printed as

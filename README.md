@@ -65,21 +65,43 @@ The odds are exact for this picture of a night:
 NOTES.md has the finer rules, and the open questions.
 
 ## What's proved, and what's tested
-Proved, for every night and plan:
+The proofs start from the file and the options once they've been read, and stop at the figures and
+choices that the report is written from.
 
-- An urgent call is put through in the quarter hour when it comes in.
-- Under any plan that's accepted, no routine call is held beyond the limit.
-- The switchboard loses no call, and exactly one of the two physicians is on duty at any time.
+Proved, for every night and all options:
+
+- The plans compared are just those that were asked for, or the default, and "as they come". Each
+  has its rounds at the times that its option gives, through to the night's last quarter hour.
+- The handover times compared are just those in `--handovers`, or else every quarter hour that
+  leaves each physician some of the night. The goal and the other lengths of time are those given.
+- Options that were read are refused only if a time doesn't suit the night, or a plan could hold a
+  routine call beyond `--limit`. The default rounds and handovers are never refused.
+- Under every plan that's compared, no routine call is held beyond `--limit`.
+- An urgent call is put through in the quarter hour when it comes in, and wakes the physician on
+  duty.
+- The switchboard loses no call, and each one's work goes to exactly one of the two physicians.
 - Each chance is what you'd get by trying every way that the night can go, by the rules in
   src/definition.stet.
-- Each physician's longest-rest chances total exactly one.
+- Each physician's longest-rest chances total exactly one, before they're rounded.
 - For each plan, no handover time that was compared is better for the worse-off physician than the
   chosen one.
+- The "Fairest:" line is written from a plan and a time that were compared, and no other pair of
+  them is better for the worse-off physician.
 
-Only tested: reading the file and the options, making plans from them, that no plan within the limit
-is refused, the choice among plans, ties, rounding, the printed report, and that a run finishes
-without crashing. On small nights, every figure in the report's tables is compared with a separate
-model that plays out each possible night minute by minute.
+Only tested:
+
+- Reading the file and the options, and passing them from one stage to the next in src/main.stet.
+- Which of several choices wins when they tie for the worse-off physician.
+- Writing the report: its wording and order, which figure goes in which place, reducing fractions
+  and rounding. That includes asking for the right two physicians' odds in the last table.
+- That the rules in src/definition.stet, which go by quarter hours, fit a night that's played out
+  minute by minute.
+- The error messages and exit codes, and that a run finishes without crashing.
+
+The main test runs the command on random nights and options, and compares every line of the report,
+or the refusal of a plan, with a separate model that plays out each possible night minute by minute.
+Those nights are up to four and a half hours long, with up to eight calls in doubt and any number
+that are certain. A whole day is compared too, and a short night in which every call is in doubt.
 
 The example takes under a tenth of a second. The slowest input tried, a whole day with a day-long
 limit, took about 8 seconds.
