@@ -39,6 +39,7 @@ expect_text err 'no such file or folder'
 if [ -w /dev/full ]; then
   expect_exit 3 sh -c '"$@" > /dev/full' sh "$PROGRAM" night.csv $options
   expect_text err 'the output is incomplete'
+  expect_exit 3 sh -c '"$@" > /dev/full' sh "$PROGRAM" --help
 fi
 
 expect_exit 0 "$PROGRAM" --help
