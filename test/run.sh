@@ -36,11 +36,15 @@ expect_text err "isn't UTF-8"
 expect_exit 2 "$PROGRAM" missing $options
 expect_text err 'no such file or folder'
 
-if [ -w /dev/full ]; then
-  expect_exit 3 sh -c '"$@" > /dev/full' sh "$PROGRAM" night.csv $options
+# Whatever was asked for, output that's lost to a closed file or a full disk is reported.
+for request in "night.csv $options" "night.csv $options --exact" --help -h 'night.csv --help'; do
+  expect_exit 3 sh -c '"$@" >&-' sh "$PROGRAM" $request
   expect_text err 'the output is incomplete'
-  expect_exit 3 sh -c '"$@" > /dev/full' sh "$PROGRAM" --help
-fi
+  if [ -w /dev/full ]; then
+    expect_exit 3 sh -c '"$@" > /dev/full' sh "$PROGRAM" $request
+    expect_text err 'the output is incomplete'
+  fi
+done
 
 expect_exit 0 "$PROGRAM" --help
 expect_text out usage
