@@ -49,7 +49,7 @@ read standard input.
 
 With neither `--every` nor `--rounds`, it compares rounds that are as far apart as the limit allows.
 The exit code is 1 for a mistake in the file, 2 for a wrong option or a file that can't be read, and
-3 if the output couldn't be written.
+3 if the output couldn't be written. If a pipe's reader goes away, it ends quietly with 141.
 
 ## What it assumes
 The odds are exact for this picture of a night:

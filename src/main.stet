@@ -19,8 +19,21 @@ fn report_error(exit_code: u8, message: Str) -> u8 {
   io.report(exit_code, "unbroken: {system.unquoted_line(message)}")
 }
 
+// All output goes through here, so that losing it always has the same exit code.
+fn print_output(text: Str) -> u8 {
+  io.with_stdout(print => print(text)) catch e {
+    return report_error(3, "the output is incomplete: {e.text()}")
+  }
+
+  0
+}
+
 fn main() -> u8 {
-  options = cli.read<Options>("unbroken", reject_repeats: true) catch e { return cli.report(e) }
+  options = cli.read<Options>("unbroken", reject_repeats: true, prints_help: false) catch e {
+    if e.reason is :help { return print_output(e.help.map(line => "{line}\n").join("")) }
+    return cli.report(e)
+  }
+
   text = answer(options) catch e {
     return match e {
       night.InvalidNight(invalid) => report_error(1, "{options.file.text()}: {invalid.message}")
@@ -29,9 +42,5 @@ fn main() -> u8 {
     }
   }
 
-  io.with_stdout(print => print(text)) catch e {
-    return report_error(3, "the output is incomplete: {e.text()}")
-  }
-
-  0
+  print_output(text)
 }
