@@ -79,7 +79,9 @@ Proved, for every night and all options:
 - Under every plan that's compared, no routine call is held beyond `--limit`.
 - An urgent call is put through in the quarter hour when it comes in, and wakes the physician on
   duty.
-- The switchboard loses no call, and each one's work goes to exactly one of the two physicians.
+- The switchboard loses no call, and each one's whole handling time goes to exactly one of the two
+  physicians. A call that's still held when the night ends costs neither of them anything.
+- The work that a physician finishes and their longest rest never add up to more than the night.
 - Each chance is what you'd get by trying every way that the night can go, by the rules in
   src/definition.stet.
 - Each physician's longest-rest chances total exactly one, before they're rounded.

@@ -1,5 +1,5 @@
-// What must never happen to a caller, in any night that's played out by the definition. These
-// would notice a slip that the code and the definition had in common.
+// What must never happen to a caller or a physician, in any night that's played out by the
+// definition. These would notice a slip that the code and the definition had in common.
 part of definition
 
 // Where things stand after these calls, one item for each quarter hour from the start of the night.
@@ -36,6 +36,44 @@ pub proof fn no_work_is_lost(whole: Shift, handover: Size, offset: Int, held: In
       + new_work(Shift { ..whole, duty: :from(handover) }, offset, held, calls)
     == new_work(whole, offset, held, calls)
       + if offset == handover { 2 * whole.handling.handover } else { 0 }
+}
+
+// Over any night, every call costs one of the physicians its whole handling time, unless it's still
+// held.
+pub proof fn every_call_is_worked(whole: Shift, handover: Size, calls: [Calls]) {
+  require calls.size <= whole.night.quarters.size
+  claim work_given(Shift { ..whole, duty: :until(handover) }, calls)
+      + work_given(Shift { ..whole, duty: :from(handover) }, calls)
+    == calls.count(came => came.urgent) * whole.handling.urgent
+      + (routine_calls(calls) - after_calls(whole, calls).held) * whole.handling.routine
+      + if handover < calls.size { 2 * whole.handling.handover } else { 0 }
+  claim after_calls(Shift { ..whole, duty: :until(handover) }, calls).held
+    == after_calls(Shift { ..whole, duty: :from(handover) }, calls).held
+    == after_calls(whole, calls).held
+
+  if calls.size > 0 {
+    every_call_is_worked(whole, handover, calls[..calls.size - 1])
+  }
+}
+
+// Nobody is credited with sleep that they had no time for. The work that a physician has finished
+// and their longest rest fit in the night so far.
+pub proof fn work_is_not_slept_through(shift: Shift, calls: [Calls]) {
+  claim work_given(shift, calls)
+      - max(after_calls(shift, calls).awake_for - shift.handling.settle, 0)
+      + after_calls(shift, calls).longest * 15
+    <= calls.size * 15
+  claim 0 <= after_calls(shift, calls).current <= after_calls(shift, calls).longest
+
+  if calls.size > 0 { work_is_not_slept_through(shift, calls[..calls.size - 1]) }
+}
+
+// The minutes of work that a physician has been given after these calls.
+spec fn work_given(shift: Shift, calls: [Calls]) -> Int {
+  latest = calls.last() else return 0
+  earlier = calls[..calls.size - 1]
+  work_given(shift, earlier)
+    + new_work(shift, earlier.size, after_calls(shift, earlier).held, latest)
 }
 
 spec fn routine_calls(calls: [Calls]) -> Int { calls.count(came => came.routine) }
