@@ -70,6 +70,8 @@ choices that the report is written from.
 
 Proved, for every night and all options:
 
+- The report is worked out from the night and the options that were read, with nothing changed on
+  the way.
 - The plans compared are just those that were asked for, or the default, and "as they come". Each
   has its rounds at the times that its option gives, through to the night's last quarter hour.
 - The handover times compared are just those in `--handovers`, or else every quarter hour that
@@ -92,7 +94,7 @@ Proved, for every night and all options:
 
 Only tested:
 
-- Reading the file and the options, and passing them from one stage to the next in src/main.stet.
+- Reading the file and the options, and printing the report once it's written.
 - Which of several choices wins when they tie for the worse-off physician.
 - Writing the report: its wording and order, which figure goes in which place, reducing fractions
   and rounding. That includes asking for the right two physicians' odds in the last table.

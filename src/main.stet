@@ -7,6 +7,13 @@ import ./options { InvalidOption, Options }
 import ./report
 
 fn answer(options: Options) -> Text {
+  // The report is about the night that was read, with the options just as they were given.
+  claim before report.write(question, _) {
+    any Options.question(given, forecast) returned asked {
+      asked == question and given == options and night.parse returned forecast
+    }
+  }
+
   bytes = io.reader_or_stdin(options.file.path()).read_all()
   text = bytes.utf8() else fail night.InvalidNight { message: "it isn't UTF-8 text" }
   report.write(
@@ -29,6 +36,8 @@ fn print_output(text: Str) -> u8 {
 }
 
 fn main() -> u8 {
+  claim before answer(given) { cli.read<Options>(_, _, _, _, _) returned given }
+
   options = cli.read<Options>("unbroken", reject_repeats: true, prints_help: false) catch e {
     if e.reason is :help { return print_output(e.help.map(line => "{line}\n").join("")) }
     return cli.report(e)
