@@ -1,14 +1,15 @@
 fn shown(text: Str) -> Text? { Time.read(text).map(time => "{time}") }
 
 test shown {
-  "00:00"    => "00:00"
-  "23:59"    => "23:59"
-  "1:15"     => "01:15"
-  "01:15:00" => "01:15"
-  "01:15:30" => none
-  "24:00"    => none
-  "1:5"      => none
-  "1am"      => none
+  "00:00"      => "00:00"
+  "23:59"      => "23:59"
+  "1:15"       => "01:15"
+  "01:15:00"   => "01:15"
+  "01:15:30"   => none
+  "01:15:00.5" => none
+  "24:00"      => none
+  "1:5"        => none
+  "1am"        => none
 }
 
 test "a time reads back as itself" (time: Time) { expect Time.read("{time}") == time }

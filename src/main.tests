@@ -86,6 +86,23 @@ test "every line of the report matches a list of every possible night" (seed: u6
   })
 }
 
+test "the report matches that list when something takes hours" (seed: u64) with scenarios {
+  set_time_limit(120s)
+  var rng = random.new(seed)
+  request = model_command.draw(edit rng)
+  minutes = 1 + rng.below([240, 1440][rng.below(2)])
+  with_tool(() => {
+    for ward in [
+      Ward { ..request.ward, urgent_minutes: minutes },
+      Ward { ..request.ward, routine_minutes: minutes },
+      Ward { ..request.ward, settle_minutes: minutes },
+      Ward { ..request.ward, handover_minutes: minutes },
+    ] {
+      expect_same_as_model(Request { ..request, ward })
+    }
+  })
+}
+
 fn ward_of(size: Size, chances_at: fn(Int) -> (Thirds, Thirds)) -> Ward {
   Ward {
     quarters: List.filled_by(size, offset => {
@@ -143,6 +160,13 @@ test "only the handovers that were asked for are compared" with scenarios {
     output = run_command("{short_night} --limit 0 --handovers 00:30,23:15 --handovers 00:30").stdout
     expect output.contains("hand over at 00:30")
     expect table_rows(output, 1).map(row => row[0]) == ["23:15", "00:30"]
+  })
+}
+
+test "a list of times may have spaces after its commas" with scenarios {
+  with_tool(() => {
+    expect plans_compared("--limit 60 --rounds '23:30, 0:15'")
+      == ["as they come", "in rounds at 23:30,00:15"]
   })
 }
 

@@ -11,10 +11,10 @@ pub data Quarter { urgent: Thirds, routine: Thirds, has_round: Bool }
 pub data Ward {
   quarters: List<Quarter>,
   holds_calls: Bool,
-  urgent_minutes: CallTime,
-  routine_minutes: CallTime,
-  settle_minutes: Pause,
-  handover_minutes: Pause,
+  urgent_minutes: Int,
+  routine_minutes: Int,
+  settle_minutes: Int,
+  handover_minutes: Int,
 }
 
 // A call may come in only these few quarter hours, so that even a long night can be listed.

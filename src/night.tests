@@ -38,6 +38,13 @@ test "a missing, repeated or misplaced quarter hour is refused" {
     == "expected a row for 23:15, but found {second}"
 }
 
+test "a wrong time is refused in any row, and never taken for the right one" {
+  right = at("23:00").plus_quarters(each(1..96))
+  wrong = right.plus_quarters(each(-1, 1, 48))
+  expect problem(night_csv(repeated(96, "0,0")).replace("{right}", "{wrong}"))
+    == "expected a row for {right}, but found {wrong}"
+}
+
 test "a bad or blank chance is refused, and never taken as zero" {
   expect problem(night_csv(["0,0", "0,{each("5", "", "often")}"]))
     == "the routine chance at 23:15 must be from 0 to 1, written like 0.05, 5% or 1/20"
