@@ -57,7 +57,8 @@ The odds are exact for this picture of a night:
 - A quarter hour has at most one urgent call and one routine call, at its start. Every call is
   independent of the others.
 - Both physicians begin the night asleep, and sleep whenever they can, on duty or off.
-- Calls are handled one after another, and falling asleep starts when the last is done.
+- Calls are handled one at a time, and falling asleep starts when the last is done. Their order
+  doesn't change the odds, so an urgent call can interrupt a round.
 - A call's wait ends when it's put through to the physician, even one who is still busy.
 - A round wakes the physician on duty only if a call is held for it. Calls that are still held when
   the night ends are put through then.
@@ -107,5 +108,6 @@ or the refusal of a plan, with a separate model that plays out each possible nig
 Those nights are up to four and a half hours long, with up to eight calls in doubt and any number
 that are certain. A whole day is compared too, and a short night in which every call is in doubt.
 
-The example takes under a tenth of a second. The slowest input tried, a whole day with a day-long
-limit, took about 8 seconds.
+The example takes under a tenth of a second. Longer nights, limits and decimals take longer. The
+slowest input tried, a whole day with a day-long limit and chances of 17 digits, took about half a
+minute and 180 MB.
