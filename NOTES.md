@@ -1,22 +1,9 @@
 # Notes
 
 ## Open questions about the spec
-- **Does a routine call's wait end when it's put through, or when the physician gets to it?** Here
-  it ends when it's put through. A run of urgent calls can keep one physician busy for any length
-  of time, so no plan could promise the other reading. In the same way, an urgent call is put
-  through at once even if the physician is busy, and its time is added to their work.
-  The choice matters, because a round can use up the whole limit before the physician starts. With
-  the README's night and handling times and `--limit 60`, the fairest plan is hourly rounds. Under
-  it, some routine call isn't started within the hour on about 12% of nights, against 0.3% with no
-  rounds (by simulation, with urgent calls first). It can happen with no urgent call too: of two
-  30-minute calls held from 23:00 and 23:15 until 00:00, the second is started after 75 minutes.
-  The alternative is to report that chance for each plan, or to leave a margin below the limit.
-- **Does time off duty count as sleep?** Here it does: the second physician sleeps until the
-  handover, and the first sleeps after it, once their own work is done. So the night in the file
-  should be the hours in which both could be in bed. The alternative is to count only sleep on
-  duty, and then only a handover at the very middle of an eight-hour night could give both four.
-- **What if set rounds are further apart than the limit?** They're refused. No round is added that
-  the scheduler didn't ask for.
+- **Which refusal is right when a search has over 20,000 plans, and `--max-average` would rule out
+  all of them?** Here it's `too many`, since such plans still count as searched. The scheduler hears
+  `no plan` once they've narrowed the search.
 
 ## Rules that must always hold
 1. An urgent call is never delayed to protect sleep.
@@ -27,8 +14,17 @@
 6. The chosen handover gives the worse-off physician the best chance among the times compared, and
    the "Fairest:" line gives the best among all the plans and times compared.
 7. Every plan and handover time that's asked for is compared, or else the command is refused.
+8. No plan that could have won a search is better than a winner, by that winner's measure. The
+   search never settles for a good guess.
+9. A winner keeps `--limit`, the count in `--search`, `--keep` and `--max-average`.
+10. A winner's figures are just what `--rounds` gives for the same times.
+11. No plan's average hold exceeds the limit.
 
 ## Other rules that a user would notice
+- A call's wait ends when it's put through, even if the physician is busy and starts it later. So a
+  round can use up the whole limit before they start.
+- Sleep off duty counts, so the night in the file should be the hours when both could be in bed.
+- Set rounds that are further apart than the limit are refused. No round is added to mend them.
 - A night has from 2 to 96 quarter hours, and may cross midnight. On a night when the clocks change,
   write all of its times by one clock.
 - Column names are in lower case, and other columns are ignored, but no two may have the same name.
@@ -48,7 +44,23 @@
 - If handovers tie for the worse-off physician, the one that's better for the other wins, then the
   one nearest the middle of the night, and then the earlier one.
 - The report lists "as they come", then each `--every` and then each `--rounds`, in the order given.
+  A search's winners come last, the one for two physicians first. Each is named as `--rounds` would
+  name it, with its times in the night's order, and is left out if a row already has that name. The
+  same times in another order are another name.
 - Plans are ranked by the same two chances, and a tie goes to the first in the report. So routine
   calls are only held if that helps someone.
+- The average hold is how long a routine call in each quarter hour would be held, until its round or
+  the night's end, weighted by the routine chances. It's zero if no routine call is possible. It's
+  printed with one decimal, and halves round up.
+- A search tries every plan that has from one to COUNT rounds, keeps the limit and includes the
+  `--keep` times. Its rounds are after the night's start and before its end, and any other `--keep`
+  time is refused. Kept times count toward COUNT, and one that's given twice counts once.
+- A plan whose exact average hold is above `--max-average` counts as searched, but can't win.
+- The winner for two physicians is best for the worse-off one at its fairest handover, and then for
+  the other. The winner for one has the best "No handover" chance. For both, a tie goes to the
+  shorter average hold, then to fewer rounds, and then to the earlier round where they first differ.
+- A search replaces the default rounds. `--keep` and `--max-average` apply to no other row, so
+  "Fairest:" may choose a plan that doesn't keep them. Without `--search`, both are refused.
+- A search is refused if no plan could win, or if it has over 20,000 plans.
 - 100.00% means certain and 0.00% impossible. A chance that would round to either is printed as
   `>99.99%` or `<0.01%`. A length of rest that's impossible for both physicians has no row.
