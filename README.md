@@ -14,18 +14,19 @@ The report begins:
 
     Chance of 4h of unbroken sleep between 23:00 and 07:00
 
-    Routine calls             No handover  Fairest handover  First physician  Second physician
-    as they come                   24.37%             02:45           97.61%            90.16%
-    in rounds every 1h             25.00%             02:45           97.88%            98.00%
-    in rounds every 2h             23.25%             02:45           97.93%            98.00%
-    in rounds at 01:00,04:00       31.45%             02:45           97.93%            98.00%
+    Routine calls             No handover  Fairest handover  First physician  Second physician  Average hold
+    as they come                   24.37%             02:45           97.61%            90.16%       0.0 min
+    in rounds every 1h             25.00%             02:45           97.88%            98.00%      37.3 min
+    in rounds every 2h             23.25%             02:45           97.93%            98.00%      66.7 min
+    in rounds at 01:00,04:00       31.45%             02:45           97.93%            98.00%      83.1 min
 
     Fairest: hand over at 02:45, with routine calls in rounds every 2h.
     The worse-off physician's chance is 97.93%.
 
-"No handover" is the chance for one physician who takes the whole night. For the fairest plan, the
-report goes on with both physicians' chances at every handover time, and then their chances of each
-length of longest rest.
+"No handover" is the chance for one physician who takes the whole night. "Average hold" is how long
+a routine call is held, until its round or the night's end, with each quarter hour weighted by its
+routine chance. For the fairest plan, the report goes on with both physicians' chances at every
+handover time, and then their chances of each length of longest rest.
 
 The file is a CSV with a row for each quarter hour of the night, in order. A row gives the chance of
 an urgent call and of a routine call, each written like `0.06`, `6%` or `3/50`. Name the file `-` to
@@ -45,7 +46,7 @@ read standard input.
 | `--rounds TIMES` | Compare rounds at these times. Can be repeated. |
 | `--handovers TIMES` | Compare just these handover times, and not every quarter hour. |
 | `--briefing MINUTES` | How long both physicians are up for the handover. The default, 0, wakes neither. |
-| `--exact` | Print each chance as a fraction, with no rounding. |
+| `--exact` | Print each chance and average hold as a fraction, with no rounding. |
 
 With neither `--every` nor `--rounds`, it compares rounds that are as far apart as the limit allows.
 The exit code is 1 for a mistake in the file, 2 for a wrong option or a file that can't be read, and

@@ -12,7 +12,7 @@ fn in_lowest_terms(ways: Nat, out_of: Nat) -> Chance? {
   Chance { ways: quotient(ways, common), out_of: quotient(out_of, common) }
 }
 
-fn quotient(dividend: Nat, divisor: Nat) -> Nat {
+pub fn quotient(dividend: Nat, divisor: Nat) -> Nat {
   (dividend.div_rem(divisor) else panic("the divisor isn't zero")).quotient
 }
 
@@ -54,9 +54,13 @@ pub proof fn order_is_transitive(low: Chance, middle: Chance, high: Chance) {
 }
 
 // The exact chance in its lowest terms, such as 1/8, 0 or 1.
-pub fn Chance.fraction(self) -> Text {
-  Chance { ways, out_of } = in_lowest_terms(@ways, @out_of) else panic("a chance is from 0 to 1")
-  if out_of == Nat.from_u64(1) { "{ways}" } else { "{ways}/{out_of}" }
+pub fn Chance.fraction(self) -> Text { show_fraction(@ways, @out_of) }
+
+// Any fraction in its lowest terms, with no denominator if it's a whole number.
+pub fn show_fraction(numerator: Nat, denominator: Nat) -> Text {
+  common = numerator.gcd(denominator)
+  above = quotient(numerator, common)
+  if common == denominator { "{above}" } else { "{above}/{quotient(denominator, common)}" }
 }
 
 // The nearest hundredth of a percent. Only what's certain is shown as 100.00%, and only what's

@@ -23,9 +23,9 @@ test "the report compares the plans, and gives the details of the fairest" with 
   expected = """
     Chance of 1h15 of unbroken sleep between 23:00 and 01:00
 
-    Routine calls       No handover  Fairest handover  First physician  Second physician
-    as they come              0.00%             23:45          100.00%             0.00%
-    in rounds every 2h       75.00%             00:00          100.00%            75.00%
+    Routine calls       No handover  Fairest handover  First physician  Second physician  Average hold
+    as they come              0.00%             23:45          100.00%             0.00%       0.0 min
+    in rounds every 2h       75.00%             00:00          100.00%            75.00%      81.4 min
 
     Fairest: hand over at 00:00, with routine calls in rounds every 2h.
     The worse-off physician's chance is 75.00%.

@@ -130,6 +130,27 @@ fn Request.show(self, odds: Odds, ways: Int) -> Text {
 
 fn Request.chance_of_goal(self, odds: Odds) -> Text { @show(odds, odds.at_least(@goal)) }
 
+// The average hold is the first of these numbers divided by the second.
+fn Plan.hold(self) -> (Int, Int) {
+  var minutes = 0, thirds = 0
+  for offset, quarter in @ward.quarters {
+    minutes += quarter.routine * @ward.wait_minutes(offset)
+    thirds += quarter.routine
+  }
+
+  if thirds == 0 { (0, 1) } else { (minutes, thirds) }
+}
+
+fn Request.average_hold(self, plan: Plan) -> Text {
+  (minutes, out_of) = plan.hold()
+  if @is_exact {
+    return "{Odds { ways_by_quarters: [], out_of }.fraction(minutes)} min"
+  }
+
+  tenths = (20 * minutes + out_of) / (2 * out_of)
+  "{tenths / 10}.{tenths % 10} min"
+}
+
 fn Request.row(self, choice: Choice) -> List<Text> {
   [@time(choice.handover), @chance_of_goal(choice.first), @chance_of_goal(choice.second)]
 }
@@ -143,11 +164,15 @@ pub fn Request.report(self) -> List<List<Text>> {
   var lines: List<List<Text>> = [
     ["Chance of {goal} of unbroken sleep between {@time(0)} and {@time(@size())}"],
     [],
-    ["Routine calls", "No handover", "Fairest handover", "First physician", "Second physician"],
+    [
+      "Routine calls", "No handover", "Fairest handover", "First physician", "Second physician",
+      "Average hold",
+    ],
   ]
   for position, plan in plans {
     fairest = @fairest(choices.filter(choice => choice.plan == position))
-    lines.push([plan.name, @chance_of_goal(plan.ward.odds(:alone))] + @row(fairest))
+    alone = @chance_of_goal(plan.ward.odds(:alone))
+    lines.push([plan.name, alone] + @row(fairest) + [@average_hold(plan)])
   }
 
   worse_off = @show(best.first, min(best.first.at_least(@goal), best.second.at_least(@goal)))

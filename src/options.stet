@@ -20,7 +20,7 @@ pub data Options {
   rounds: List<Times>,        // compare rounds at these times, such as 01:00,03:00,05:00
   handovers: List<Times>,     // compare just these handover times (by default, all)
   briefing: Minutes = 0,      // how long both physicians are up for the handover
-  exact: Bool,                // print each chance as a fraction, with no rounding
+  exact: Bool,                // print each chance and hold as a fraction, with no rounding
 }
 
 pub Options is cli.Cli {

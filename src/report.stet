@@ -4,16 +4,24 @@ import ./advice { Advice, is_fairest }
 import ./chance { Chance }
 import ./clock { duration, minutes_per_quarter }
 import ./handover { Comparison, Split }
+import ./hold { Hold }
 import ./odds
 import ./options { NamedPlan, Question }
 
-// How chances are written.
+// How chances and average holds are written.
 pub type Style = percentage | fraction
 
 fn Style.show(self, chance: Chance) -> Text {
   match self {
     :percentage => chance.percentage()
     :fraction => chance.fraction()
+  }
+}
+
+fn Style.show_hold(self, average: Hold) -> Text {
+  match self {
+    :percentage => average.decimal()
+    :fraction => average.fraction()
   }
 }
 
@@ -33,10 +41,14 @@ fn summary(question: Question, comparisons: [Comparison], style: Style) -> Text 
   proved require advice.compares_every_plan(question, comparisons)
 
   var rows: List<List<Text>> = [
-    ["Routine calls", "No handover", "Fairest handover", "First physician", "Second physician"],
+    [
+      "Routine calls", "No handover", "Fairest handover", "First physician", "Second physician",
+      "Average hold",
+    ],
   ]
 
   night = question.night
+  weights = hold.weights(night)
   for index, comparison in comparisons {
     rows.push([
       "{question.plans[index].name}",
@@ -44,6 +56,7 @@ fn summary(question: Question, comparisons: [Comparison], style: Style) -> Text 
       "{night.time_at(comparison.fairest.handover)}",
       style.show(comparison.fairest.first),
       style.show(comparison.fairest.second),
+      style.show_hold(hold.average(weights, question.plans[index].plan)),
     ])
   }
 
@@ -113,5 +126,5 @@ fn length(quarters: Int) -> Text { duration(quarters * minutes_per_quarter) }
 
 // A title and a table, with labels in its first column and figures in the rest.
 fn section(title: Str, rows: [List<Text>]) -> Text {
-  "{title}\n\n{unicode.format_table(rows, [:left, :right, :right, :right, :right])}"
+  "{title}\n\n{unicode.format_table(rows, [:left, :right, :right, :right, :right, :right])}"
 }

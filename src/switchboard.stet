@@ -63,6 +63,16 @@ pub proof fn release_is_no_later(routings: [Routing], offset: Int, release: Int)
   if offset < release { release_is_no_later(routings, offset + 1, release) }
 }
 
+// The minutes for which a routine call is held, if it comes in during this quarter hour.
+pub fn Plan.wait(self, offset: Size) -> Int {
+  require offset < @routings.size
+
+  if @routings[offset] == :put_through { return 0 }
+  var until = offset + 1
+  while until < @routings.size and @routings[until] == :hold { until += 1 }
+  (until - offset) * minutes_per_quarter
+}
+
 pub fn Plan.without_rounds(quarters: Size, limit: Minutes) -> Plan {
   claim result.limit == limit and result.routings.size == quarters
   claim every routing in result.routings { routing == :put_through }
