@@ -25,12 +25,16 @@ pub spec fn for_schedule(options: Options, schedule: Schedule) -> Bool {
   match schedule {
     :as_they_come => true
     :rounds_at(times) => options.rounds.has(times)
-    :rounds_every(interval) => if options.every.is_empty() and options.rounds.is_empty() {
+    :rounds_every(interval) => if has_default_rounds(options) {
       interval <= options.limit < interval + 15
     } else {
       options.every.has(interval)
     }
   }
+}
+
+spec fn has_default_rounds(options: Options) -> Bool {
+  options.every.is_empty() and options.rounds.is_empty() and options.search is none
 }
 
 // What a schedule has the switchboard do in each quarter hour of the night.

@@ -71,6 +71,9 @@ fn expect_same_as_model(request: Request) {
   // The arguments are on both sides so that a failure shows them.
   if request.refusal() is some(message) {
     expect (arguments, result) == (arguments, refusal(2, message))
+  } else if request.has_no_plan() {
+    expect (arguments, result.exit_code, result.stdout) == (arguments, 2, "")
+    expect result.stderr.starts_with("unbroken: no plan ")
   } else {
     expect (arguments, result.exit_code, result.stderr) == (arguments, 0, "")
     expect (arguments, result.stdout.lines().map(line => cells(line)))
@@ -100,6 +103,14 @@ test "the report matches that list when something takes hours" (seed: u64) with 
     ] {
       expect_same_as_model(Request { ..request, ward })
     }
+  })
+}
+
+test "a search matches that list, made for every set of rounds" (seed: u64) with scenarios {
+  set_time_limit(120s)
+  var rng = random.new(seed)
+  with_tool(() => {
+    for _ in 0..4 { expect_same_as_model(model_command.draw_search(edit rng)) }
   })
 }
 
@@ -219,6 +230,21 @@ test "a time that doesn't suit the night is refused" with scenarios {
   })
 }
 
+test "a search that has no plan, or too many, is refused with the reason" with scenarios {
+  with_tool(() => {
+    expect run_command("{short_night} --limit 14 --search 95")
+      == refusal(2, "no plan keeps --limit 14, since any round may hold a call for 15 minutes")
+    expect run_command("{short_night} --limit 44 --search 2")
+      == refusal(2, "no plan fits --search 2, since it takes 3 rounds to keep --limit 44")
+
+    options = "- --urgent 5 --routine 5 --settle 5 --limit 1440 --search 3"
+    expect run_command(options, input: night_csv(repeated(96, "1/2,1/2"))) == refusal(
+      2,
+      "too many plans to search, over 20,000: try a smaller --search or a shorter --limit",
+    )
+  })
+}
+
 test "a missing or malformed option is refused" with scenarios {
   with_tool(() => {
     for (options, complaint) in [
@@ -226,6 +252,8 @@ test "a missing or malformed option is refused" with scenarios {
       ("--limit 1441", "--limit"),
       ("--limit 60 --limit 90", "--limit"),
       ("--limit 60 --every 0", "--every"),
+      ("--limit 60 --search 0", "--search"),
+      ("--limit 60 --search 96", "--search"),
       ("--limit 60 --every 20", "whole quarter hours"),
       ("--limit 60 --rounds 00:00,", "commas between them"),
     ] {

@@ -13,6 +13,7 @@ pub data Request {
   every: List<Int> = [],
   rounds: List<List<Int>> = [],
   handovers: List<List<Int>> = [],
+  search: Int? = none,
   is_exact: Bool = true,
 }
 
@@ -49,6 +50,7 @@ pub fn Request.arguments(self) -> Text {
   for offsets in @rounds { text.add(" --rounds {@times(offsets)}") }
   for interval in @every { text.add(" --every {interval * 15}") }
   for offsets in @handovers { text.add(" --handovers {@times(offsets)}") }
+  if @search is some(count) { text.add(" --search {count}") }
   if @is_exact { text.add(" --exact") }
   text
 }
@@ -61,9 +63,16 @@ fn Request.plan(self, name: Str, has_round: fn(Int) -> Bool) -> Plan {
   Plan { name, ward }
 }
 
+fn Request.plan_at(self, offsets: [Int]) -> Plan {
+  @plan("in rounds at {@times(offsets)}", offset => offsets.has(offset))
+}
+
+// The plans that are compared whatever a search finds.
 fn Request.plans(self) -> List<Plan> {
   var intervals = copy @every
-  if @every.is_empty() and @rounds.is_empty() and @limit >= 15 { intervals.push(@limit / 15) }
+  if @every.is_empty() and @rounds.is_empty() and @search is none and @limit >= 15 {
+    intervals.push(@limit / 15)
+  }
 
   var plans: List<Plan> = [
     Plan { name: "as they come", ward: Ward { ..@ward, holds_calls: false } },
@@ -72,12 +81,48 @@ fn Request.plans(self) -> List<Plan> {
     plans.push(@plan("in rounds every {length(interval * 15)}", offset => offset % interval == 0))
   }
 
-  for offsets in @rounds {
-    plans.push(@plan("in rounds at {@times(offsets)}", offset => offsets.has(offset)))
+  plans + @rounds.map(offsets => @plan_at(offsets))
+}
+
+// Tries every set of rounds, and keeps those that the search covers.
+fn Request.searched(self, count: Int) -> List<List<Int>> {
+  var sets: List<List<Int>> = [[]]
+  for offset in 1..@size() {
+    sets = sets + sets.filter(offsets => offsets.size < count).map(offsets => offsets + [offset])
   }
 
-  plans
+  sets.filter(offsets => {
+    ward = @plan_at(offsets).ward
+    waits = List.filled_by(@size(), offset => ward.wait_minutes(offset))
+    not offsets.is_empty() and waits.all(wait => wait <= @limit)
+  })
 }
+
+// `merit` gives the ways that matter most, and then those that matter next. All of one night's
+// holds are divided by the same number, so this only compares their minutes.
+fn Request.winner(self, count: Int, merit: fn(Plan) -> (Int, Int)) -> Plan {
+  best = @searched(count).min_by(offsets => {
+    plan = @plan_at(offsets)
+    (most, next) = merit(plan)
+    (-most, -next, plan.hold().0, offsets.size, copy offsets)
+  })
+
+  @plan_at(best else panic("a search with no winner is refused"))
+}
+
+// For two physicians, and then for one.
+fn Request.winners(self) -> List<Plan> {
+  count = @search else return []
+  for_two = @winner(count, plan => {
+    fairest = @fairest(@choices([plan]))
+    (first, second) = (fairest.first.at_least(@goal), fairest.second.at_least(@goal))
+    (min(first, second), max(first, second))
+  })
+
+  [for_two, @winner(count, plan => (plan.ward.odds(:alone).at_least(@goal), 0))]
+}
+
+pub fn Request.has_no_plan(self) -> Bool { @search is some(count) and @searched(count).is_empty() }
 
 // The complaint about the first plan under which a call could wait too long.
 pub fn Request.refusal(self) -> Text? {
@@ -97,9 +142,9 @@ pub fn Request.refusal(self) -> Text? {
 // One handover under one plan, which is given by its position.
 data Choice { plan: Int, handover: Int, first: Odds, second: Odds }
 
-fn Request.choices(self) -> List<Choice> {
+fn Request.choices(self, plans: [Plan]) -> List<Choice> {
   var choices = List<Choice>()
-  for position, plan in @plans() {
+  for position, plan in plans {
     for handover in 1..@size() {
       if @handovers.is_empty() or @handovers.any(offsets => offsets.has(handover)) {
         choices.push(Choice {
@@ -157,7 +202,13 @@ fn Request.row(self, choice: Choice) -> List<Text> {
 
 // The cells on each line of the report. A sentence is one cell, and a blank line has none.
 pub fn Request.report(self) -> List<List<Text>> {
-  (plans, choices) = (@plans(), @choices())
+  winners = @winners()
+  var plans = @plans()
+  for winner in winners {
+    if plans.all(plan => plan.name != winner.name) { plans.push(winner) }
+  }
+
+  choices = @choices(plans)
   best = @fairest(choices)
   (goal, time, name) = (length(@goal * 15), @time(best.handover), plans[best.plan].name)
 
@@ -173,6 +224,15 @@ pub fn Request.report(self) -> List<List<Text>> {
     fairest = @fairest(choices.filter(choice => choice.plan == position))
     alone = @chance_of_goal(plan.ward.odds(:alone))
     lines.push([plan.name, alone] + @row(fairest) + [@average_hold(plan)])
+  }
+
+  if @search is some(count) {
+    lines.append([
+      [],
+      ["Plans searched: {@searched(count).size}"],
+      ["Best found for two physicians: {winners[0].name}"],
+      ["Best found for one physician: {winners[1].name}"],
+    ])
   }
 
   worse_off = @show(best.first, min(best.first.at_least(@goal), best.second.at_least(@goal)))
@@ -213,8 +273,8 @@ pub fn Request.report(self) -> List<List<Text>> {
 fn between(edit rng: Rng, low: Int, high: Int) -> Int { low + rng.below(high - low + 1) }
 
 // Any number of calls may be certain, but few are in doubt, since each doubles the nights to list.
-fn draw_ward(edit rng: Rng) -> Ward {
-  size = between(edit rng, 2, 18)
+fn draw_ward(edit rng: Rng, most_quarters: Int, most_in_doubt: Int) -> Ward {
+  size = between(edit rng, 2, most_quarters)
   (urgent_tenths, routine_tenths) = ([0, 0, 0, 2][rng.below(4)], [0, 0, 3, 10][rng.below(4)])
   var quarters = List.filled_by(size, _ => Quarter {
     urgent: if rng.below(10) < urgent_tenths { 3 } else { 0 },
@@ -222,7 +282,7 @@ fn draw_ward(edit rng: Rng) -> Ward {
     has_round: false,
   })
 
-  for _ in 0..between(edit rng, 0, 8) {
+  for _ in 0..between(edit rng, 0, most_in_doubt) {
     edit quarter = quarters[rng.below(size)]
     thirds = between(edit rng, 1, 2)
     if rng.below(3) == 0 { quarter.urgent = thirds } else { quarter.routine = thirds }
@@ -246,8 +306,8 @@ fn draw_offsets(edit rng: Rng, low: Int, high: Int) -> List<List<Int>> {
   })
 }
 
-pub fn draw(edit rng: Rng) -> Request {
-  ward = draw_ward(edit rng)
+pub fn draw(edit rng: Rng, most_quarters: Int = 18, most_in_doubt: Int = 8) -> Request {
+  ward = draw_ward(edit rng, most_quarters, most_in_doubt)
   size = ward.quarters.size
   request = Request {
     start: if rng.below(2) == 0 { rng.below(1440) } else { 1440 - 15 * between(edit rng, 1, size) },
@@ -269,4 +329,10 @@ pub fn draw(edit rng: Rng) -> Request {
     ..request,
     limit: [longest - 1, longest, longest, longest, longest + 1, 1440][rng.below(6)],
   }
+}
+
+// The night is shorter, since the model plays it out for every plan that's searched.
+pub fn draw_search(edit rng: Rng) -> Request {
+  request = draw(edit rng, most_quarters: 9, most_in_doubt: 5)
+  Request { ..request, search: [1, 2, 2, 3, 3, 95][rng.below(6)] }
 }

@@ -1,6 +1,7 @@
 // The command line, and the question that it asks about a night.
 import cli
 import ./asked
+import ./candidates { RoundCount, Rules }
 import ./clock { Minutes, Time, duration, minutes_per_day, minutes_per_quarter }
 import ./night { Night }
 import ./shift { CallMinutes, Handling, Shift }
@@ -20,6 +21,7 @@ pub data Options {
   rounds: List<Times>,        // compare rounds at these times, such as 01:00,03:00,05:00
   handovers: List<Times>,     // compare just these handover times (by default, all)
   briefing: Minutes = 0,      // how long both physicians are up for the handover
+  search: RoundCount?,        // find the best times for up to this many rounds
   exact: Bool,                // print each chance and hold as a fraction, with no rounding
 }
 
@@ -33,7 +35,8 @@ pub Options is cli.Cli {
   every as "--every MINUTES",
   rounds as "--rounds TIMES",
   handovers as "--handovers TIMES",
-  briefing as "--briefing MINUTES"
+  briefing as "--briefing MINUTES",
+  search as "--search COUNT"
 }
 
 // In minutes.
@@ -72,6 +75,9 @@ pub Schedule is Shown {
 
 pub data NamedPlan { name: Schedule, plan: Plan }
 
+// Which plans to look through for the best round times.
+pub data Search { rules: Rules }
+
 // What to compare. `goal` is in quarter hours, and `handovers` are offsets, in order.
 pub data Question {
   night: Night,
@@ -79,6 +85,7 @@ pub data Question {
   goal: Size,
   plans: List<NamedPlan>,
   handovers: List<Size>,
+  search: Search?,
 } where every named in plans { named.plan.routings.size == night.quarters.size }
 
 // The night as one physician would have it under this plan.
@@ -138,6 +145,7 @@ pub fn Options.question(self, night: Night) -> Question {
     goal: @goal / minutes_per_quarter,
     plans: @schedules().map(name => NamedPlan { name, plan: name.plan(night, @limit) }),
     handovers: @handover_offsets(night),
+    search: @search_in(night),
   }
 }
 
@@ -152,7 +160,7 @@ fn Options.schedules(self) -> List<Schedule> {
 }
 
 fn Options.intervals(self) -> List<QuarterHours> {
-  if not @every.is_empty() or not @rounds.is_empty() { return @every }
+  if not @every.is_empty() or not @rounds.is_empty() or @search is not none { return @every }
   widest = @limit - @limit % minutes_per_quarter
   if widest == 0 { [] } else { [widest] }
 }
@@ -223,6 +231,11 @@ fn Options.handover_offsets(self, night: Night) -> List<Size> {
   }
 
   offsets.sorted()
+}
+
+fn Options.search_in(self, night: Night) -> Search? {
+  most_rounds = try @search
+  Search { rules: Rules { quarters: night.quarters.size, limit: @limit, most_rounds, keep: [] } }
 }
 
 fn find_offset(option: Str, night: Night, time: Time) -> Size {

@@ -7,6 +7,7 @@ import ./handover { Comparison, Split }
 import ./hold { Hold }
 import ./odds
 import ./options { NamedPlan, Question }
+import ./search { Findings }
 
 // How chances and average holds are written.
 pub type Style = percentage | fraction
@@ -25,16 +26,23 @@ fn Style.show_hold(self, average: Hold) -> Text {
   }
 }
 
-// Compares the plans, and then goes into detail on the fairest one.
-pub fn write(question: Question, style: Style) -> Text {
+// Compares the plans, along with any search's winners, and then goes into detail on the fairest
+// one.
+pub fn write(asked: Question, style: Style) -> Text {
+  findings = asked.search.map(wanted => search.run(asked, wanted))
+  question = findings?.added_to(asked) else asked
   Advice { comparisons, best } = advice.advise(question)
   plan = question.plans[best]
-  [
-    summary(question, comparisons, style),
+
+  var sections: List<Text> = [summary(question, comparisons, style)]
+  if findings is some(found) { sections.push(winners(found)) }
+  sections.append([
     verdict(question, plan, comparisons[best].fairest, style),
     handover_times(question, plan, comparisons[best], style),
     longest_rests(question, plan, comparisons[best].fairest, style),
-  ].join("\n")
+  ])
+
+  sections.join("\n")
 }
 
 fn summary(question: Question, comparisons: [Comparison], style: Style) -> Text {
@@ -62,6 +70,15 @@ fn summary(question: Question, comparisons: [Comparison], style: Style) -> Text 
 
   goal = length(question.goal)
   section("Chance of {goal} of unbroken sleep between {night.start} and {night.end()}", rows)
+}
+
+fn winners(findings: Findings) -> Text {
+  """
+    Plans searched: {findings.searched}
+    Best found for two physicians: {findings.for_two.name}
+    Best found for one physician: {findings.for_one.name}
+
+    """
 }
 
 fn verdict(question: Question, plan: NamedPlan, fairest: Split, style: Style) -> Text {

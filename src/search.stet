@@ -1,0 +1,133 @@
+// Finds the best round times for two physicians, and for one, among all that the search allows.
+import big { Nat }
+import parallel
+import ./candidates { Obstacle, Rules }
+import ./clock { minutes_per_quarter }
+import ./hold { Hold }
+import ./odds
+import ./options { InvalidOption, NamedPlan, Question, Search, Times }
+import ./shift { Shift }
+import ./switchboard { Plan }
+
+const most_plans = 20_000
+
+pub data Findings { searched: Size, for_two: NamedPlan, for_one: NamedPlan }
+
+pub fn run(question: Question, search: Search) -> Findings {
+  all_rounds = candidates.list(search.rules, most_plans) catch obstacle {
+    fail InvalidOption { message: explain(obstacle, search.rules) }
+  }
+
+  weights = hold.weights(question.night)
+  entrants = parallel.map(all_rounds, rounds => enter(search.rules, weights, rounds))
+  Findings {
+    searched: all_rounds.size,
+    for_two: best_for_two(question, entrants).entrant.named(question),
+    for_one: best_with(question, entrants, :alone).entrant.named(question),
+  }
+}
+
+fn explain(obstacle: Obstacle, rules: Rules) -> Text {
+  match obstacle {
+    :limit_too_short => "no plan keeps --limit {rules.limit}, since any round may hold a call for"
+      + " {minutes_per_quarter} minutes"
+    :needs_rounds(needed) => "no plan fits --search {rules.most_rounds}, since it takes {needed}"
+      + " rounds to keep --limit {rules.limit}"
+    :too_many_plans => "too many plans to search, over {most_plans.with_commas()}: try a smaller"
+      + " --search or a shorter --limit"
+  }
+}
+
+// The question, with a row for each winner that doesn't have one yet.
+pub fn Findings.added_to(self, question: Question) -> Question {
+  var plans = copy question.plans
+  for winner in [@for_two, @for_one] {
+    if not plans.any(named => named.name == winner.name) { plans.push(winner) }
+  }
+
+  Question { ..question, plans }
+}
+
+// A plan that's being searched.
+data Entrant { rounds: List<Size>, plan: Plan, hold: Hold }
+
+fn enter(rules: Rules, weights: [Nat], rounds: [Size]) -> Entrant {
+  plan = Plan.with_rounds(rules.quarters, rounds, rules.limit) catch _ {
+    panic("every plan that's listed keeps the limit")
+  }
+
+  Entrant { rounds, plan, hold: hold.average(weights, plan) }
+}
+
+fn Entrant.named(self, question: Question) -> NamedPlan {
+  times = Times { list: @rounds.map(offset => question.night.time_at(offset)) }
+  NamedPlan { name: :rounds_at(times), plan: @plan }
+}
+
+// One physician takes the whole night, or two hand over at this offset.
+type Staffing = alone | handover(Size)
+
+// The ways that each physician can meet the goal. All of a night's chances are out of the same
+// number, so there's no need to divide. A physician who is alone is both of these.
+data Rest { worse_off: Nat, better_off: Nat }
+
+fn rest_with(whole: Shift, staffing: Staffing, goal: Size) -> Rest {
+  :handover(offset) = staffing else {
+    alone = odds.chance_of_rest(whole, goal).ways
+    return Rest { worse_off: alone, better_off: alone }
+  }
+
+  first = odds.chance_of_rest(whole.with_duty(:until(offset)), goal).ways
+  second = odds.chance_of_rest(whole.with_duty(:from(offset)), goal).ways
+  if first.compare(second) <= 0 {
+    Rest { worse_off: first, better_off: second }
+  } else {
+    Rest { worse_off: second, better_off: first }
+  }
+}
+
+// Returns -1, 0 or 1, as this is worse than the other, as good or better.
+fn Rest.compare(self, other: Rest) -> Int {
+  order = @worse_off.compare(other.worse_off)
+  if order != 0 { order } else { @better_off.compare(other.better_off) }
+}
+
+data Score { entrant: Entrant, rest: Rest }
+
+fn Score.beats(self, other: Score) -> Bool {
+  by_rest = @rest.compare(other.rest)
+  if by_rest != 0 { return by_rest > 0 }
+
+  by_hold = @entrant.hold.minutes.compare(other.entrant.hold.minutes)
+  if by_hold != 0 { return by_hold < 0 }
+
+  (mine, theirs) = (@entrant.rounds, other.entrant.rounds)
+  if mine.size != theirs.size { mine.size < theirs.size } else { mine < theirs }
+}
+
+fn best_with(question: Question, entrants: [Entrant], staffing: Staffing) -> Score {
+  require not entrants.is_empty()
+
+  scores = parallel.map(entrants, entrant => Score {
+    entrant,
+    rest: rest_with(question.shift(entrant.plan), staffing, question.goal),
+  })
+
+  var best = 0
+  for position, score in scores {
+    if score.beats(scores[best]) { best = position }
+  }
+
+  scores[best]
+}
+
+// A plan's best score is at its fairest handover, so the best score of all is the winner's.
+fn best_for_two(question: Question, entrants: [Entrant]) -> Score {
+  var best = best_with(question, entrants, :handover(question.handovers[0]))
+  for offset in question.handovers[1..] {
+    rival = best_with(question, entrants, :handover(offset))
+    if rival.beats(best) { best = rival }
+  }
+
+  best
+}
