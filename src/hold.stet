@@ -1,6 +1,7 @@
 // Works out how long a plan holds routine calls, on average.
 import big { Nat }
 import ./chance
+import ./clock { Minutes }
 import ./night { Night }
 import ./switchboard { Plan }
 
@@ -28,6 +29,10 @@ pub fn average(weights: [Nat], plan: Plan) -> Hold {
   }
 
   Hold { minutes, calls }
+}
+
+pub fn Hold.is_at_most(self, average: Minutes) -> Bool {
+  @minutes.compare(@calls.mul(Nat.from_u64(u64(average)))) <= 0
 }
 
 // Where no routine call is possible, no minutes are held, and the average is zero.

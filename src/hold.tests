@@ -28,3 +28,9 @@ test "halves round up, and anything less rounds down" {
   expect hold_of(["1/12", "11/12"], []).decimal() == "16.3 min"
   expect hold_of(["0.08333333333333333333333", "11/12"], []).decimal() == "16.2 min"
 }
+
+test "an average is held to a maximum exactly, and not as it's printed" {
+  expect hold_of(["1/3", "2/3"], []).is_at_most(20)
+  expect not hold_of(["0.33333333333333333333334", "2/3"], []).is_at_most(20)
+  expect hold_of(["0", "0"], []).is_at_most(0)
+}

@@ -217,15 +217,18 @@ test "rounds that would break the limit are refused" with scenarios {
 
 test "a time that doesn't suit the night is refused" with scenarios {
   with_tool(() => {
-    option = each("--rounds", "--handovers")
+    option = each("--rounds", "--handovers", "--keep")
+    search = if option == "--keep" { "--search 1" } else { "" }
     for time in ["23:10", "01:15"] {
-      expect run_command("{short_night} --limit 120 {option} {time}")
+      expect run_command("{short_night} --limit 120 {search} {option} {time}")
         == refusal(2, "{option}: {time} isn't a quarter hour of the night from 23:00 to 01:00")
     }
 
     for time in ["23:00", "01:00"] {
       expect run_command("{short_night} --limit 0 --handovers {time}")
         == refusal(2, "--handovers: {time} would leave one physician the whole night")
+      expect run_command("{short_night} --limit 120 --search 2 --keep 00:00,{time}")
+        == refusal(2, "--keep: {time} must be after the night's start and before its end")
     }
   })
 }
@@ -237,10 +240,19 @@ test "a search that has no plan, or too many, is refused with the reason" with s
     expect run_command("{short_night} --limit 44 --search 2")
       == refusal(2, "no plan fits --search 2, since it takes 3 rounds to keep --limit 44")
 
+    expect run_command("{short_night} --limit 60 --search 1 --keep 23:30") == refusal(
+      2,
+      "no plan fits --search 1, since it takes 2 rounds to keep --limit 60 and include the times"
+        + " in --keep",
+    )
+    expect run_command("{short_night} --limit 120 --search 1 --max-average 14")
+      == refusal(2, "no plan of the 7 searched keeps --max-average 14")
+
     options = "- --urgent 5 --routine 5 --settle 5 --limit 1440 --search 3"
     expect run_command(options, input: night_csv(repeated(96, "1/2,1/2"))) == refusal(
       2,
-      "too many plans to search, over 20,000: try a smaller --search or a shorter --limit",
+      "too many plans to search, over 20,000: try a smaller --search or a shorter --limit,"
+        + " or fix some rounds with --keep",
     )
   })
 }
@@ -254,6 +266,9 @@ test "a missing or malformed option is refused" with scenarios {
       ("--limit 60 --every 0", "--every"),
       ("--limit 60 --search 0", "--search"),
       ("--limit 60 --search 96", "--search"),
+      ("--limit 60 --search 2 --max-average 1441", "--max-average"),
+      ("--limit 60 --keep 00:00", "--keep only applies with --search"),
+      ("--limit 60 --max-average 0", "--max-average only applies with --search"),
       ("--limit 60 --every 20", "whole quarter hours"),
       ("--limit 60 --rounds 00:00,", "commas between them"),
     ] {

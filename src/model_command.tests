@@ -14,6 +14,8 @@ pub data Request {
   rounds: List<List<Int>> = [],
   handovers: List<List<Int>> = [],
   search: Int? = none,
+  keep: List<List<Int>> = [],
+  max_average: Int? = none,
   is_exact: Bool = true,
 }
 
@@ -51,6 +53,8 @@ pub fn Request.arguments(self) -> Text {
   for interval in @every { text.add(" --every {interval * 15}") }
   for offsets in @handovers { text.add(" --handovers {@times(offsets)}") }
   if @search is some(count) { text.add(" --search {count}") }
+  for offsets in @keep { text.add(" --keep {@times(offsets)}") }
+  if @max_average is some(minutes) { text.add(" --max-average {minutes}") }
   if @is_exact { text.add(" --exact") }
   text
 }
@@ -94,14 +98,22 @@ fn Request.searched(self, count: Int) -> List<List<Int>> {
   sets.filter(offsets => {
     ward = @plan_at(offsets).ward
     waits = List.filled_by(@size(), offset => ward.wait_minutes(offset))
-    not offsets.is_empty() and waits.all(wait => wait <= @limit)
+    has_kept = @keep.all(kept => kept.all(offset => offsets.has(offset)))
+    not offsets.is_empty() and waits.all(wait => wait <= @limit) and has_kept
+  })
+}
+
+fn Request.could_win(self, count: Int) -> List<List<Int>> {
+  @searched(count).filter(offsets => {
+    (minutes, out_of) = @plan_at(offsets).hold()
+    @max_average is not some(longest) or minutes <= longest * out_of
   })
 }
 
 // `merit` gives the ways that matter most, and then those that matter next. All of one night's
 // holds are divided by the same number, so this only compares their minutes.
 fn Request.winner(self, count: Int, merit: fn(Plan) -> (Int, Int)) -> Plan {
-  best = @searched(count).min_by(offsets => {
+  best = @could_win(count).min_by(offsets => {
     plan = @plan_at(offsets)
     (most, next) = merit(plan)
     (-most, -next, plan.hold().0, offsets.size, copy offsets)
@@ -122,7 +134,7 @@ fn Request.winners(self) -> List<Plan> {
   [for_two, @winner(count, plan => (plan.ward.odds(:alone).at_least(@goal), 0))]
 }
 
-pub fn Request.has_no_plan(self) -> Bool { @search is some(count) and @searched(count).is_empty() }
+pub fn Request.has_no_plan(self) -> Bool { @search is some(count) and @could_win(count).is_empty() }
 
 // The complaint about the first plan under which a call could wait too long.
 pub fn Request.refusal(self) -> Text? {
@@ -334,5 +346,10 @@ pub fn draw(edit rng: Rng, most_quarters: Int = 18, most_in_doubt: Int = 8) -> R
 // The night is shorter, since the model plays it out for every plan that's searched.
 pub fn draw_search(edit rng: Rng) -> Request {
   request = draw(edit rng, most_quarters: 9, most_in_doubt: 5)
-  Request { ..request, search: [1, 2, 2, 3, 3, 95][rng.below(6)] }
+  Request {
+    ..request,
+    search: [1, 2, 2, 3, 3, 95][rng.below(6)],
+    keep: draw_offsets(edit rng, 1, request.size() - 1).map(kept => copy kept.first_items(2)),
+    max_average: if rng.below(2) == 0 { none } else { 5 * between(edit rng, 0, 12) },
+  }
 }

@@ -22,8 +22,12 @@ pub data Options {
   handovers: List<Times>,     // compare just these handover times (by default, all)
   briefing: Minutes = 0,      // how long both physicians are up for the handover
   search: RoundCount?,        // find the best times for up to this many rounds
+  keep: List<Times>,          // search only plans that include these rounds
+  max_average: Minutes?,      // the longest average hold that a winner may have
   exact: Bool,                // print each chance and hold as a fraction, with no rounding
 }
+  where search is not none or keep.is_empty(), "--keep only applies with --search",
+    search is not none or max_average is none, "--max-average only applies with --search"
 
 pub Options is cli.Cli {
   file as "FILE",
@@ -36,7 +40,9 @@ pub Options is cli.Cli {
   rounds as "--rounds TIMES",
   handovers as "--handovers TIMES",
   briefing as "--briefing MINUTES",
-  search as "--search COUNT"
+  search as "--search COUNT",
+  keep as "--keep TIMES",
+  max_average as "--max-average MINUTES"
 }
 
 // In minutes.
@@ -75,8 +81,8 @@ pub Schedule is Shown {
 
 pub data NamedPlan { name: Schedule, plan: Plan }
 
-// Which plans to look through for the best round times.
-pub data Search { rules: Rules }
+// Which plans to look through for the best round times, and which of them may win.
+pub data Search { rules: Rules, max_average: Minutes? }
 
 // What to compare. `goal` is in quarter hours, and `handovers` are offsets, in order.
 pub data Question {
@@ -235,7 +241,22 @@ fn Options.handover_offsets(self, night: Night) -> List<Size> {
 
 fn Options.search_in(self, night: Night) -> Search? {
   most_rounds = try @search
-  Search { rules: Rules { quarters: night.quarters.size, limit: @limit, most_rounds, keep: [] } }
+  keep = @keep.flat_map(given => given.list).map(time => kept_offset(night, time))
+  Search {
+    rules: Rules { quarters: night.quarters.size, limit: @limit, most_rounds, keep },
+    max_average: @max_average,
+  }
+}
+
+fn kept_offset(night: Night, time: Time) -> Size {
+  offset = find_offset("--keep", night, time)
+  if offset == 0 or offset == night.quarters.size {
+    fail InvalidOption {
+      message: "--keep: {time} must be after the night's start and before its end",
+    }
+  }
+
+  offset
 }
 
 fn find_offset(option: Str, night: Night, time: Time) -> Size {

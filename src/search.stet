@@ -2,7 +2,7 @@
 import big { Nat }
 import parallel
 import ./candidates { Obstacle, Rules }
-import ./clock { minutes_per_quarter }
+import ./clock { Minutes, minutes_per_quarter }
 import ./hold { Hold }
 import ./odds
 import ./options { InvalidOption, NamedPlan, Question, Search, Times }
@@ -19,9 +19,10 @@ pub fn run(question: Question, search: Search) -> Findings {
   }
 
   weights = hold.weights(question.night)
-  entrants = parallel.map(all_rounds, rounds => enter(search.rules, weights, rounds))
+  searched = parallel.map(all_rounds, rounds => enter(search.rules, weights, rounds))
+  entrants = able_to_win(searched, search.max_average)
   Findings {
-    searched: all_rounds.size,
+    searched: searched.size,
     for_two: best_for_two(question, entrants).entrant.named(question),
     for_one: best_with(question, entrants, :alone).entrant.named(question),
   }
@@ -33,8 +34,9 @@ fn explain(obstacle: Obstacle, rules: Rules) -> Text {
       + " {minutes_per_quarter} minutes"
     :needs_rounds(needed) => "no plan fits --search {rules.most_rounds}, since it takes {needed}"
       + " rounds to keep --limit {rules.limit}"
+      + if rules.keep.is_empty() { "" } else { " and include the times in --keep" }
     :too_many_plans => "too many plans to search, over {most_plans.with_commas()}: try a smaller"
-      + " --search or a shorter --limit"
+      + " --search or a shorter --limit, or fix some rounds with --keep"
   }
 }
 
@@ -57,6 +59,18 @@ fn enter(rules: Rules, weights: [Nat], rounds: [Size]) -> Entrant {
   }
 
   Entrant { rounds, plan, hold: hold.average(weights, plan) }
+}
+
+fn able_to_win(searched: [Entrant], max_average: Minutes?) -> List<Entrant> {
+  longest = max_average else return searched
+  entrants = searched.filter(entrant => entrant.hold.is_at_most(longest))
+  if entrants.is_empty() {
+    fail InvalidOption {
+      message: "no plan of the {searched.size} searched keeps --max-average {longest}",
+    }
+  }
+
+  entrants
 }
 
 fn Entrant.named(self, question: Question) -> NamedPlan {
