@@ -308,3 +308,272 @@ test "the README's example prints what it shows" with scenarios {
     for line in report.lines()[..10] { expect readme.contains("{line}\n") }
   })
 }
+
+fn expect_report(options: Str, forecast: Str, expected: Str) {
+  with_tool(() => {
+    expect run_command("- {options}", input: forecast) == CommandResult { stdout: expected }
+  })
+}
+
+const two_hours = """
+  time,urgent,routine
+  23:15,10%,50%
+  23:30,0%,40%
+  23:45,0%,0%
+  00:00,0%,10%
+  00:15,10%,0%
+  00:30,0%,20%
+  00:45,0%,0%
+  01:00,0%,50%
+
+  """
+
+test "a hold lasts until the round, and is weighted by the routine chances" with scenarios {
+  forecast = """
+    time,urgent,routine
+    02:00,0%,75%
+    02:15,10%,0%
+    02:30,0%,25%
+    02:45,0%,0%
+
+    """
+
+  expected = """
+    Chance of 30m of unbroken sleep between 02:00 and 03:00
+
+    Routine calls             No handover  Fairest handover  First physician  Second physician  Average hold
+    as they come                   80.63%             02:30          100.00%           100.00%       0.0 min
+    in rounds every 30m            92.50%             02:30          100.00%           100.00%      30.0 min
+    in rounds at 02:15,02:45       75.00%             02:30           92.50%           100.00%      15.0 min
+
+    Fairest: hand over at 02:30, with routine calls as they come.
+    The worse-off physician's chance is 100.00%.
+
+    Chance of 30m by handover time, with routine calls as they come
+
+    Handover  First physician  Second physician
+    02:15             100.00%            97.50%
+    02:30             100.00%           100.00%  <- fairest
+    02:45              80.63%           100.00%
+
+    Chance of each longest rest, in whole quarter hours, with the handover at 02:30
+
+    Longest rest  First physician  or longer  Second physician  or longer
+    30m                    10.00%    100.00%            25.00%    100.00%
+    45m                    67.50%     90.00%             0.00%     75.00%
+    1h                     22.50%     22.50%            75.00%     75.00%
+
+    """
+
+  options =
+    "--urgent 10 --routine 5 --settle 5 --limit 60 --goal 30 --every 30" + " --rounds 02:15,02:45"
+  expect_report(options, forecast, expected)
+}
+
+test "two physicians and one may have different winners" with scenarios {
+  expected = """
+    Chance of 1h15 of unbroken sleep between 23:15 and 01:15
+
+    Routine calls             No handover  Fairest handover  First physician  Second physician  Average hold
+    as they come                   66.91%             00:15           90.00%            90.00%       0.0 min
+    in rounds at 23:30,00:30       67.23%             00:15          100.00%            90.00%      30.0 min
+    in rounds at 23:45,00:30       67.23%             00:15           80.00%            90.00%      23.8 min
+
+    Plans searched: 13
+    Best found for two physicians: in rounds at 23:30,00:30
+    Best found for one physician: in rounds at 23:45,00:30
+
+    Fairest: hand over at 00:15, with routine calls in rounds at 23:30,00:30.
+    The worse-off physician's chance is 90.00%.
+
+    Chance of 1h15 by handover time, with routine calls in rounds at 23:30,00:30
+
+    Handover  First physician  Second physician
+    23:30             100.00%            69.30%
+    23:45             100.00%            90.00%
+    00:00             100.00%            90.00%
+    00:15             100.00%            90.00%  <- fairest
+    00:30              90.00%           100.00%
+    00:45              67.23%           100.00%
+    01:00              67.23%           100.00%
+
+    Chance of each longest rest, in whole quarter hours, with the handover at 00:15
+
+    Longest rest  First physician  or longer  Second physician  or longer
+    1h                      0.00%    100.00%            10.00%    100.00%
+    1h15                    5.00%    100.00%            41.40%     90.00%
+    1h30                   50.00%     95.00%             0.00%     48.60%
+    2h                     45.00%     45.00%            48.60%     48.60%
+
+    """
+
+  options = "--urgent 20 --routine 5 --settle 10 --limit 60 --goal 75 --search 2"
+  expect_report(options, two_hours, expected)
+}
+
+test "a tie goes to the shorter hold, and a double winner has one row" with scenarios {
+  forecast = """
+    time,urgent,routine
+    01:00,0%,100%
+    01:15,0%,0%
+    01:30,0%,0%
+    01:45,0%,0%
+    02:00,0%,0%
+    02:15,0%,0%
+    02:30,0%,100%
+    02:45,0%,0%
+
+    """
+
+  expected = """
+    Chance of 45m of unbroken sleep between 01:00 and 03:00
+
+    Routine calls             No handover  Fairest handover  First physician  Second physician  Average hold
+    as they come                  100.00%             02:00          100.00%           100.00%       0.0 min
+    in rounds every 1h30          100.00%             02:00          100.00%           100.00%      60.0 min
+    in rounds at 01:15,02:45      100.00%             02:00          100.00%           100.00%      15.0 min
+
+    Plans searched: 61
+    Best found for two physicians: in rounds at 01:15,02:45
+    Best found for one physician: in rounds at 01:15,02:45
+
+    Fairest: hand over at 02:00, with routine calls as they come.
+    The worse-off physician's chance is 100.00%.
+
+    Chance of 45m by handover time, with routine calls as they come
+
+    Handover  First physician  Second physician
+    02:00             100.00%           100.00%  <- fairest
+
+    Chance of each longest rest, in whole quarter hours, with the handover at 02:00
+
+    Longest rest  First physician  or longer  Second physician  or longer
+    1h30                    0.00%    100.00%           100.00%    100.00%
+    1h45                  100.00%    100.00%             0.00%      0.00%
+
+    """
+
+  options = "--urgent 20 --routine 5 --settle 5 --limit 90 --goal 45 --every 90 --handovers 02:00"
+    + " --search 3"
+  expect_report(options, forecast, expected)
+}
+
+test "a search keeps --keep and --max-average, with exact figures" with scenarios {
+  expected = """
+    Chance of 1h of unbroken sleep between 23:15 and 01:15
+
+    Routine calls                   No handover  Fairest handover  First physician  Second physician  Average hold
+    as they come                    39789/50000             00:45      35721/50000                 1         0 min
+    in rounds at 23:30,23:45,00:15   8613/10000             23:45                1            81/100    315/17 min
+
+    Plans searched: 22
+    Best found for two physicians: in rounds at 23:30,23:45,00:15
+    Best found for one physician: in rounds at 23:30,23:45,00:15
+
+    Fairest: hand over at 23:45, with routine calls in rounds at 23:30,23:45,00:15.
+    The worse-off physician's chance is 81/100.
+
+    Chance of 1h by handover time, with routine calls in rounds at 23:30,23:45,00:15
+
+    Handover  First physician  Second physician
+    23:45                   1            81/100  <- fairest
+    00:15              27/100                 1
+    00:45            513/1000                 1
+
+    Chance of each longest rest, in whole quarter hours, with the handover at 23:45
+
+    Longest rest  First physician  or longer  Second physician  or longer
+    30m                         0          1              1/10          1
+    45m                         0          1             9/100       9/10
+    1h                          0          1            81/250     81/100
+    1h15                        1          1           243/500    243/500
+
+    """
+
+  options = "--urgent 20 --routine 5 --settle 10 --limit 75 --goal 60 --briefing 5"
+    + " --handovers 23:45,00:15,00:45 --search 3 --keep 00:15 --max-average 25 --exact"
+  expect_report(options, two_hours, expected)
+}
+
+test "three rounds are found for the README's night, and a winner's row isn't repeated"
+    with scenarios {
+  set_time_limit(120s)
+  expected = """
+    Chance of 5h of unbroken sleep between 23:00 and 07:00
+
+    Routine calls                   No handover  Fairest handover  First physician  Second physician  Average hold
+    as they come                         10.55%             02:45           60.92%            59.58%       0.0 min
+    in rounds at 00:30,01:30,04:00       27.50%             02:30           88.08%            88.58%      70.0 min
+    in rounds at 00:30,01:00,04:00       25.60%             02:30           89.22%            88.58%      75.5 min
+
+    Plans searched: 844
+    Best found for two physicians: in rounds at 00:30,01:00,04:00
+    Best found for one physician: in rounds at 00:30,01:30,04:00
+
+    Fairest: hand over at 02:30, with routine calls in rounds at 00:30,01:00,04:00.
+    The worse-off physician's chance is 88.58%.
+
+    Chance of 5h by handover time, with routine calls in rounds at 00:30,01:00,04:00
+
+    Handover  First physician  Second physician
+    02:15              91.04%            86.81%
+    02:30              89.22%            88.58%  <- fairest
+    02:45              87.43%            90.39%
+
+    Chance of each longest rest, in whole quarter hours, with the handover at 02:30
+
+    Longest rest  First physician  or longer  Second physician  or longer
+    0m                     <0.01%    100.00%             0.00%    100.00%
+    15m                    <0.01%    >99.99%             0.00%    100.00%
+    30m                    <0.01%    >99.99%             0.00%    100.00%
+    45m                    <0.01%    >99.99%             0.00%    100.00%
+    1h                     <0.01%    >99.99%             0.00%    100.00%
+    1h15                   <0.01%    >99.99%             0.00%    100.00%
+    1h30                   <0.01%    >99.99%             0.00%    100.00%
+    1h45                   <0.01%    >99.99%             0.00%    100.00%
+    2h                     <0.01%    >99.99%             0.00%    100.00%
+    2h15                   <0.01%    >99.99%             0.00%    100.00%
+    2h30                   <0.01%    >99.99%             0.00%    100.00%
+    2h45                   <0.01%    >99.99%             0.00%    100.00%
+    3h                     <0.01%    >99.99%             0.00%    100.00%
+    3h15                   <0.01%    >99.99%             0.00%    100.00%
+    3h30                   <0.01%    >99.99%             1.64%    100.00%
+    3h45                    0.06%    >99.99%             2.32%     98.36%
+    4h                      2.03%     99.93%             1.92%     96.04%
+    4h15                    2.94%     97.90%             1.88%     94.12%
+    4h30                    2.92%     94.96%             1.84%     92.24%
+    4h45                    2.82%     92.04%             1.81%     90.39%
+    5h                      3.72%     89.22%            60.64%     88.58%
+    5h15                    3.65%     85.50%             0.56%     27.95%
+    5h30                   25.38%     81.85%             0.82%     27.39%
+    5h45                    3.69%     56.47%             0.80%     26.57%
+    6h                     39.93%     52.78%             0.77%     25.77%
+    6h15                    0.64%     12.85%             0.75%     25.00%
+    6h30                    0.61%     12.21%             0.97%     24.25%
+    6h45                    0.59%     11.60%             0.93%     23.28%
+    7h                      0.62%     11.01%             1.12%     22.35%
+    7h15                    0.62%     10.39%             1.06%     21.23%
+    7h30                    0.00%      9.76%             1.21%     20.17%
+    7h45                    0.00%      9.76%             1.14%     18.96%
+    8h                      9.76%      9.76%            17.82%     17.82%
+
+    """
+
+  options = "--urgent 30 --routine 5 --settle 15 --limit 180 --goal 300"
+    + " --rounds 00:30,01:30,04:00 --handovers 02:15,02:30,02:45 --search 3"
+  expect_report(options, example_night.utf8_lossy(), expected)
+}
+
+test "searches that can't be made are refused, with no report" with scenarios {
+  ward = example_night.utf8_lossy()
+  with_tool(() => {
+    for (forecast, options, complaint) in [
+      (ward[..], "--urgent 30 --settle 15 --limit 120 --search 3 --keep 00:00", "no plan"),
+      (ward[..], "--urgent 30 --settle 15 --limit 180 --search 95", "too many"),
+      (two_hours, "--urgent 20 --settle 10 --limit 60 --keep 00:15", "--search"),
+    ] {
+      result = run_command("- --routine 5 {options}", input: forecast)
+      expect result.exit_code == 2 and result.stdout == "" and result.stderr.contains(complaint)
+    }
+  })
+}
