@@ -135,11 +135,30 @@ fn best_with(question: Question, entrants: [Entrant], staffing: Staffing) -> Sco
   scores[best]
 }
 
-// A plan's best score is at its fairest handover, so the best score of all is the winner's.
+// The rest that urgent calls alone would leave with this handover, which no plan can improve on.
+data Ceiling { handover: Size, rest: Rest }
+
+// The most promising comes first.
+fn find_ceilings(question: Question) -> List<Ceiling> {
+  undisturbed = question.shift(Plan.holding_all_night(question.night.quarters.size))
+  var ceilings = parallel.map(question.handovers, handover => Ceiling {
+    handover,
+    rest: rest_with(undisturbed, :handover(handover), question.goal),
+  })
+
+  ceilings.sort_with((one, other) => one.rest.compare(other.rest) > 0)
+  ceilings
+}
+
+// A plan's best score is at its fairest handover, so the best score of all is the winner's. Most
+// handovers have a ceiling below that score, and then there's no need to try the plans with them.
 fn best_for_two(question: Question, entrants: [Entrant]) -> Score {
-  var best = best_with(question, entrants, :handover(question.handovers[0]))
-  for offset in question.handovers[1..] {
-    rival = best_with(question, entrants, :handover(offset))
+  ceilings = find_ceilings(question)
+  var best = best_with(question, entrants, :handover(ceilings[0].handover))
+  for ceiling in ceilings[1..] {
+    // A ceiling that only ties may still hide a plan with a shorter hold.
+    if ceiling.rest.compare(best.rest) < 0 { continue }
+    rival = best_with(question, entrants, :handover(ceiling.handover))
     if rival.beats(best) { best = rival }
   }
 

@@ -1,5 +1,5 @@
 // Decides when each call is put through to the physician on duty.
-import ./clock { Minutes, minutes_per_quarter }
+import ./clock { Minutes, minutes_per_day, minutes_per_quarter, quarters_per_day }
 
 // The calls that come in during one quarter hour.
 pub data Calls { urgent: Bool, routine: Bool }
@@ -78,6 +78,13 @@ pub fn Plan.without_rounds(quarters: Size, limit: Minutes) -> Plan {
   claim every routing in result.routings { routing == :put_through }
 
   Plan { routings: List.filled(quarters, Routing.put_through), limit }
+}
+
+// Under this plan, no routine call wakes anyone.
+pub fn Plan.holding_all_night(quarters: Size) -> Plan {
+  require quarters <= quarters_per_day
+
+  Plan { routings: List.filled(quarters, Routing.hold), limit: minutes_per_day }
 }
 
 // A stretch with no round, between two offsets, that's longer than the limit.
