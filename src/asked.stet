@@ -2,7 +2,7 @@
 // the code that it's the measure of.
 import ./clock { Time }
 import ./night { Night }
-import ./options { Options, QuarterHours, Schedule }
+import ./options { Options, QuarterHours, Schedule, Search }
 import ./shift { Handling }
 import ./switchboard { Routing, keeps_limit, longest_wait }
 
@@ -71,6 +71,26 @@ pub spec fn handovers_suit(options: Options, night: Night) -> Bool {
   }
 }
 
+pub spec fn for_search(options: Options, night: Night, search: Search?) -> Bool {
+  Search { rules, max_average } = search else return options.search is none
+  options.search == rules.most_rounds
+    and options.limit == rules.limit
+    and options.max_average == max_average
+    and rules.quarters == night.quarters.size
+    and every offset: Size { rules.keep.has(offset) == for_keep(options, night, offset) }
+}
+
+spec fn for_keep(options: Options, night: Night, offset: Int) -> Bool {
+  0 < offset < night.quarters.size
+    and any times in options.keep { includes(times.list, night, offset) }
+}
+
+pub spec fn keep_suits(options: Options, night: Night) -> Bool {
+  every times in options.keep {
+    every time in times.list { splits_night(time, night) }
+  }
+}
+
 pub spec fn includes(times: [Time], night: Night, offset: Int) -> Bool {
   any time in times { night.is_at(offset, time) }
 }
@@ -79,7 +99,7 @@ spec fn is_in_night(time: Time, night: Night) -> Bool {
   any offset in 0..=night.quarters.size { night.is_at(offset, time) }
 }
 
-// Whether a handover at this time would give each physician part of the night.
+// Whether this time starts one of the night's quarter hours, other than the first.
 pub spec fn splits_night(time: Time, night: Night) -> Bool {
   any offset in 1..night.quarters.size { night.is_at(offset, time) }
 }

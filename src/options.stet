@@ -133,9 +133,17 @@ pub fn Options.question(self, night: Night) -> Question {
     every named in result.plans { keeps_limit(named.plan.routings, @limit) }
   }
 
+  // There's a search just if one was asked for, and it has the rules that were given.
+  claim if succeeds { asked.for_search(self, night, result.search) }
+
   // Options are only refused for a reason, and the defaults never are.
-  claim succeeds == (asked.schedules_suit(self, night) and asked.handovers_suit(self, night))
-  claim if @every.is_empty() and @rounds.is_empty() and @handovers.is_empty() { succeeds }
+  claim succeeds
+    == (asked.schedules_suit(self, night)
+      and asked.handovers_suit(self, night)
+      and asked.keep_suits(self, night))
+  claim if @every.is_empty() and @rounds.is_empty() and @handovers.is_empty() and @keep.is_empty() {
+    succeeds
+  }
 
   prove every interval: QuarterHours {
     if interval <= @limit {
@@ -240,6 +248,9 @@ fn Options.handover_offsets(self, night: Night) -> List<Size> {
 }
 
 fn Options.search_in(self, night: Night) -> Search? {
+  claim succeeds == asked.keep_suits(self, night)
+  claim if succeeds { asked.for_search(self, night, result) }
+
   most_rounds = try @search
   keep = @keep.flat_map(given => given.list).map(time => kept_offset(night, time))
   Search {
@@ -249,6 +260,13 @@ fn Options.search_in(self, night: Night) -> Search? {
 }
 
 fn kept_offset(night: Night, time: Time) -> Size {
+  claim succeeds == asked.splits_night(time, night)
+  claim if succeeds {
+    every offset: Size {
+      (result == offset) == (0 < offset < night.quarters.size and night.is_at(offset, time))
+    }
+  }
+
   offset = find_offset("--keep", night, time)
   if offset == 0 or offset == night.quarters.size {
     fail InvalidOption {
