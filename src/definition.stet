@@ -1,11 +1,11 @@
-// Defines the odds that the program has to find, by trying every way that a night can go. Only
+// Defines the figures that the program has to find, by trying every way that a night can go. Only
 // claims use this. It calls none of the code that it's the measure of.
 part harms
 
 import ./chance { Chance }
-import ./night { Forecast }
+import ./night { Forecast, Night }
 import ./shift { Shift }
-import ./switchboard { Calls }
+import ./switchboard { Calls, Plan, longest_wait }
 
 // The fields mean what a `shift.State`'s do, but have no upper bounds.
 pub spec data Progress { held: Int, awake_for: Int, current: Int, longest: Int }
@@ -101,4 +101,31 @@ pub spec fn ways_for_worse_off(whole: Shift, handover: Size, goal: Int) -> Int {
     ways_to_rest(Shift { ..whole, duty: :until(handover) }, 0, bedtime(), goal),
     ways_to_rest(Shift { ..whole, duty: :from(handover) }, 0, bedtime(), goal),
   )
+}
+
+// The number of equally likely ways that routine calls can fall in these quarter hours.
+pub spec fn routine_cases(quarters: [Forecast]) -> Int {
+  claim result > 0
+
+  last = quarters.last() else return 1
+  routine_cases(quarters[..quarters.size - 1]) * last.routine.out_of.value()
+}
+
+// How many of the night's ways have a routine call in the quarter hour at this offset.
+pub spec fn ways_with_routine(night: Night, offset: Int) -> Int {
+  claim result >= 0
+
+  forecast = night.quarters.get(offset) else return 0
+  forecast.routine.ways.value() * (routine_cases(night.quarters) / forecast.routine.out_of.value())
+}
+
+// The average hold is the minutes for which routine calls are held, over all of those ways, divided
+// by the number of those calls.
+pub spec fn minutes_held(night: Night, plan: Plan) -> Int {
+  range_list(0, night.quarters.size)
+    .sum(offset => ways_with_routine(night, offset) * longest_wait(plan.routings, offset))
+}
+
+pub spec fn calls_in_all(night: Night) -> Int {
+  range_list(0, night.quarters.size).sum(offset => ways_with_routine(night, offset))
 }

@@ -90,3 +90,42 @@ proof fn only_later_calls_are_held(shift: Shift, calls: [Calls], from: Int) {
     only_later_calls_are_held(shift, calls[..last], from)
   }
 }
+
+// No plan's average hold exceeds its limit.
+pub proof fn average_hold_keeps_limit(night: Night, plan: Plan) {
+  require plan.routings.size == night.quarters.size
+  claim minutes_held(night, plan) <= plan.limit * calls_in_all(night)
+
+  early_holds_keep_limit(night, plan, night.quarters.size)
+}
+
+// No quarter hour's callers count for more or less in the average than their chance of calling.
+pub proof fn callers_count_by_their_chance(night: Night, offset: Size) {
+  require offset < night.quarters.size
+  claim ways_with_routine(night, offset) * night.quarters[offset].routine.out_of.value()
+    == night.quarters[offset].routine.ways.value() * routine_cases(night.quarters)
+
+  cases_divide_evenly(night.quarters, offset)
+}
+
+proof fn cases_divide_evenly(quarters: [Forecast], offset: Int) {
+  require 0 <= offset < quarters.size
+  claim routine_cases(quarters)
+    == routine_cases(quarters.without(offset)) * quarters[offset].routine.out_of.value()
+
+  if offset < quarters.size - 1 { cases_divide_evenly(quarters[..quarters.size - 1], offset) }
+}
+
+proof fn early_holds_keep_limit(night: Night, plan: Plan, until: Int) {
+  require 0 <= until <= plan.routings.size
+  claim range_list(0, until)
+      .sum(offset => ways_with_routine(night, offset) * longest_wait(plan.routings, offset))
+    <= plan.limit * range_list(0, until).sum(offset => ways_with_routine(night, offset))
+
+  if until > 0 {
+    early_holds_keep_limit(night, plan, until - 1)
+    prove longest_wait(plan.routings, until - 1) <= plan.limit
+    prove ways_with_routine(night, until - 1) * longest_wait(plan.routings, until - 1)
+      <= plan.limit * ways_with_routine(night, until - 1)
+  }
+}

@@ -2,28 +2,59 @@
 import big { Nat }
 import ./chance
 import ./clock { Minutes }
+import ./definition { calls_in_all, minutes_held, routine_cases, ways_with_routine }
 import ./night { Night }
-import ./switchboard { Plan }
+import ./switchboard { Plan, longest_wait }
 
 // Of all the equally likely ways that a night's routine calls can fall, how many have a call in
 // each quarter hour. These are the routine chances, over a common denominator.
 pub fn weights(night: Night) -> List<Nat> {
+  claim are_weights_of(result, night)
+
   var common = Nat.from_u64(1)
-  for quarter in night.quarters { common = common.mul(quarter.routine.out_of) }
+  for offset, quarter in night.quarters {
+    invariant common.value() == routine_cases(night.quarters[..offset])
+
+    common = common.mul(quarter.routine.out_of)
+  }
+
   night.quarters.map(quarter => {
     quarter.routine.ways.mul(chance.quotient(common, quarter.routine.out_of))
   })
+}
+
+pub spec fn are_weights_of(weights: [Nat], night: Night) -> Bool {
+  weights.size == night.quarters.size
+    and every offset, weight in weights { weight.value() == ways_with_routine(night, offset) }
 }
 
 // Over all of those ways, the routine calls that come in and the minutes for which they're held.
 // All of a night's plans have the same `calls`, so their averages compare as their `minutes` do.
 pub data Hold { minutes: Nat, calls: Nat }
 
+pub spec fn Hold.is_exact_for(self, night: Night, plan: Plan) -> Bool {
+  @minutes.value() == minutes_held(night, plan) and @calls.value() == calls_in_all(night)
+}
+
+pub fn under(plan: Plan, night: Night) -> Hold {
+  claim result.is_exact_for(night, plan)
+
+  average(weights(night), plan)
+}
+
+// The same, for a caller with many plans, who works out the night's weights once.
 pub fn average(weights: [Nat], plan: Plan) -> Hold {
   require weights.size == plan.routings.size
+  claim every night: Night {
+    if are_weights_of(weights, night) { result.is_exact_for(night, plan) }
+  }
 
   var minutes = Nat.zero(), calls = Nat.zero()
   for offset, weight in weights {
+    invariant minutes.value()
+      == range_list(0, offset).sum(at => weights[at].value() * longest_wait(plan.routings, at))
+    invariant calls.value() == range_list(0, offset).sum(at => weights[at].value())
+
     minutes = minutes.add(weight.mul(Nat.from_u64(u64(plan.wait(offset)))))
     calls = calls.add(weight)
   }
@@ -32,6 +63,8 @@ pub fn average(weights: [Nat], plan: Plan) -> Hold {
 }
 
 pub fn Hold.is_at_most(self, average: Minutes) -> Bool {
+  claim result == (@minutes.value() <= average * @calls.value())
+
   @minutes.compare(@calls.mul(Nat.from_u64(u64(average)))) <= 0
 }
 

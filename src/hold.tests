@@ -3,7 +3,7 @@ import ./night
 
 fn hold_of(routine_chances: [Text], rounds: [Size]) -> Hold {
   forecast = night.parse(night_csv(routine_chances.map(routine => "1/2,{routine}")))
-  average(weights(forecast), Plan.with_rounds(routine_chances.size, rounds, 1440))
+  under(Plan.with_rounds(routine_chances.size, rounds, 1440), forecast)
 }
 
 test "each quarter hour counts by its routine chance, whatever the denominators" {

@@ -56,7 +56,6 @@ fn summary(question: Question, comparisons: [Comparison], style: Style) -> Text 
   ]
 
   night = question.night
-  weights = hold.weights(night)
   for index, comparison in comparisons {
     rows.push([
       "{question.plans[index].name}",
@@ -64,7 +63,7 @@ fn summary(question: Question, comparisons: [Comparison], style: Style) -> Text 
       "{night.time_at(comparison.fairest.handover)}",
       style.show(comparison.fairest.first),
       style.show(comparison.fairest.second),
-      style.show_hold(hold.average(weights, question.plans[index].plan)),
+      style.show_hold(hold.under(question.plans[index].plan, night)),
     ])
   }
 

@@ -66,6 +66,7 @@ pub proof fn release_is_no_later(routings: [Routing], offset: Int, release: Int)
 // The minutes for which a routine call is held, if it comes in during this quarter hour.
 pub fn Plan.wait(self, offset: Size) -> Int {
   require offset < @routings.size
+  claim result == longest_wait(@routings, offset)
 
   if @routings[offset] == :put_through { return 0 }
   var until = offset + 1
