@@ -1,5 +1,8 @@
 // Lists the plans that a search has to try. Here a plan is the offsets of its rounds, in order.
+part proofs/candidates
+
 import ./clock { Minutes, minutes_per_quarter, quarters_per_day }
+import ./switchboard { Routing, keeps_limit, longest_wait, next_release }
 
 // No round is searched at the night's start, so a whole day has room for all but one.
 pub type RoundCount = Int where 1 <= it <= quarters_per_day - 1
@@ -8,11 +11,45 @@ pub type RoundCount = Int where 1 <= it <= quarters_per_day - 1
 pub data Rules { quarters: Size, limit: Minutes, most_rounds: RoundCount, keep: List<Size> }
   where 2 <= quarters <= quarters_per_day and every offset in keep { 0 < offset < quarters }
 
+pub spec fn Rules.allow(self, rounds: [Size]) -> Bool {
+  is_in_order = every at, round in rounds {
+    0 < round < @quarters and every later in at + 1..rounds.size { round < rounds[later] }
+  }
+
+  is_in_order
+    and 1 <= rounds.size <= @most_rounds
+    and keeps_limit(@routings(rounds), @limit)
+    and every kept in @keep { rounds.has(kept) }
+}
+
+pub spec fn Rules.routings(self, rounds: [Size]) -> [Routing] {
+  range_list(0, @quarters)
+    .map(offset => if rounds.has(offset) { Routing.round } else { Routing.hold })
+}
+
 // Why there's no list of plans.
 pub type Obstacle = limit_too_short | needs_rounds(Size) | too_many_plans
 
 // Returns every plan that meets the rules, unless there are none, or more than `most_plans`.
 pub fn list(rules: Rules, most_plans: Size) -> List<List<Size>> {
+  // Every plan that the rules allow is listed once, and no other is.
+  claim if succeeds {
+    every plan: List<Size> {
+      result.count_of(plan) == if rules.allow(plan) { 1 } else { 0 }
+    }
+  }
+
+  claim if fails Obstacle.limit_too_short or fails Obstacle.needs_rounds(_) {
+    every plan: List<Size> { not rules.allow(plan) }
+  }
+
+  prove every plan: List<Size> {
+    rules.allow(plan) == rules.completes(plan, [])
+      and if rules.allow(plan) { rules.limit >= 15 and rules.fewest_after(0) <= plan.size }
+  } by {
+    allowed_is_complete(rules, plan)
+  }
+
   if rules.limit < minutes_per_quarter { fail Obstacle.limit_too_short }
 
   outlooks = List.filled_by(rules.quarters, offset => Outlook {
@@ -30,8 +67,13 @@ data Outlook { deadline: Size, rounds_needed: Size }
 
 // The latest that the next round can come after this offset, or else the night's end.
 fn Rules.deadline(self, offset: Size) -> Size {
+  claim result == @due(offset)
+
   var deadline = min(offset + @limit / minutes_per_quarter, @quarters)
-  for kept in @keep {
+  for position, kept in @keep {
+    invariant deadline
+      == first_kept(@keep[..position], offset, min(offset + @limit / 15, @quarters))
+
     if offset < kept < deadline { deadline = kept }
   }
 
@@ -40,7 +82,8 @@ fn Rules.deadline(self, offset: Size) -> Size {
 
 // The fewest rounds that can follow this offset, which is with each as late as it can be.
 fn Rules.rounds_needed(self, offset: Size) -> Size {
-  require @limit >= minutes_per_quarter
+  require @limit >= minutes_per_quarter and offset < @quarters
+  claim result == @fewest_after(offset)
 
   next = @deadline(offset)
   if next == @quarters { 0 } else { 1 + @rounds_needed(next) }
@@ -54,6 +97,14 @@ fn Rules.plans_starting_with(
   outlooks: [Outlook],
   room: Size,
 ) -> List<List<Size>> {
+  proved require @foresee(outlooks) and rounds.size <= @most_rounds
+  claim not fails Obstacle.limit_too_short and not fails Obstacle.needs_rounds(_)
+  claim if succeeds {
+    every plan: List<Size> {
+      result.count_of(plan) == if @completes(plan, rounds) { 1 } else { 0 }
+    }
+  }
+
   latest = rounds.last() else 0
   deadline = outlooks[latest].deadline
   var plans = List<List<Size>>()
@@ -63,6 +114,21 @@ fn Rules.plans_starting_with(
   }
 
   for next in latest + 1..min(deadline + 1, @quarters) {
+    invariant every plan: List<Size> {
+      plans.count_of(plan)
+        == if @completes(plan, rounds) and (plan.get(rounds.size) else 0) < next { 1 } else { 0 }
+    }
+
+    prove every plan: List<Size> {
+      @completes(plan, rounds + [next])
+          == (@completes(plan, rounds) and plan.get(rounds.size) == next)
+        and if @completes(plan, rounds + [next]) {
+          rounds.size + 1 + @fewest_after(next) <= @most_rounds
+        }
+    } by {
+      next_round(self, plan, rounds, next)
+    }
+
     if rounds.size + 1 + outlooks[next].rounds_needed <= @most_rounds {
       plans.append(@plans_starting_with(rounds + [next], outlooks, room - plans.size))
     }
