@@ -103,6 +103,13 @@ pub spec fn ways_for_worse_off(whole: Shift, handover: Size, goal: Int) -> Int {
   )
 }
 
+pub spec fn ways_for_better_off(whole: Shift, handover: Size, goal: Int) -> Int {
+  max(
+    ways_to_rest(Shift { ..whole, duty: :until(handover) }, 0, bedtime(), goal),
+    ways_to_rest(Shift { ..whole, duty: :from(handover) }, 0, bedtime(), goal),
+  )
+}
+
 // The number of equally likely ways that routine calls can fall in these quarter hours.
 pub spec fn routine_cases(quarters: [Forecast]) -> Int {
   claim result > 0

@@ -92,7 +92,9 @@ pub data Question {
   plans: List<NamedPlan>,
   handovers: List<Size>,
   search: Search?,
-} where every named in plans { named.plan.routings.size == night.quarters.size }
+}
+  where every named in plans { named.plan.routings.size == night.quarters.size },
+    search is not some(wanted) or wanted.rules.quarters == night.quarters.size
 
 // The night as one physician would have it under this plan.
 pub fn Question.shift(self, plan: Plan) -> Shift {

@@ -29,6 +29,19 @@ fn Style.show_hold(self, average: Hold) -> Text {
 // Compares the plans, along with any search's winners, and then goes into detail on the fairest
 // one.
 pub fn write(asked: Question, style: Style) -> Text {
+  // What's compared is what was asked for, with the winners of the search that was asked for.
+  claim before advice.advise(compared) {
+    if asked.search is some(wanted) {
+      compared == search.run(asked, wanted).added_to(asked)
+    } else {
+      compared == asked
+    }
+  }
+
+  claim before winners(named) {
+    asked.search is some(wanted) and named == search.run(asked, wanted)
+  }
+
   findings = asked.search.map(wanted => search.run(asked, wanted))
   question = findings?.added_to(asked) else asked
   Advice { comparisons, best } = advice.advise(question)
