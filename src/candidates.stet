@@ -70,10 +70,7 @@ fn Rules.deadline(self, offset: Size) -> Size {
   claim result == @due(offset)
 
   var deadline = min(offset + @limit / minutes_per_quarter, @quarters)
-  for position, kept in @keep {
-    invariant deadline
-      == first_kept(@keep[..position], offset, min(offset + @limit / 15, @quarters))
-
+  for kept in @keep {
     if offset < kept < deadline { deadline = kept }
   }
 

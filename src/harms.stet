@@ -125,7 +125,5 @@ proof fn early_holds_keep_limit(night: Night, plan: Plan, until: Int) {
   if until > 0 {
     early_holds_keep_limit(night, plan, until - 1)
     prove longest_wait(plan.routings, until - 1) <= plan.limit
-    prove ways_with_routine(night, until - 1) * longest_wait(plan.routings, until - 1)
-      <= plan.limit * ways_with_routine(night, until - 1)
   }
 }

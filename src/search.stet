@@ -268,7 +268,6 @@ fn best_for_two(question: Question, entrants: [Entrant]) -> Score {
       }
     } by {
       stays_unbeaten(best.merit(), so_far, question, search, staffing)
-      stays_unbeaten(best.merit(), new, question, search, staffing)
     }
   }
 

@@ -53,7 +53,6 @@ proof fn no_fewer_will_do(rules: Rules, plan: [Size], position: Int, offset: Int
   decreases plan.size - position
 
   if offset < rules.due(offset) < rules.quarters {
-    prove rules.due(previous(plan, position)) <= rules.due(offset)
     no_fewer_will_do(rules, plan, position + 1, rules.due(offset))
   }
 }
@@ -77,12 +76,8 @@ proof fn allowed_is_on_time(rules: Rules, plan: [Size], position: Int) {
   decreases plan.size - position
 
   latest = previous(plan, position)
-  next = plan.get(position) else rules.quarters
-  prove every round in plan { not (latest < round < next) }
   routings = rules.routings(plan)
   prove longest_wait(routings, latest) <= rules.limit
-  prove next <= next_release(routings, latest + 1)
-  prove next <= rules.due(latest)
   if position < plan.size { allowed_is_on_time(rules, plan, position + 1) }
 }
 

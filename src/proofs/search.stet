@@ -129,7 +129,6 @@ proof fn routine_calls_never_help(
         after_quarter(shift, offset, tired, calls),
         goal,
       )
-      prove weight(forecast, calls) >= 0
     }
   }
 }
