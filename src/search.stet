@@ -228,14 +228,10 @@ fn find_ceilings(question: Question) -> List<Ceiling> {
 // handovers have a ceiling below that score, and then there's no need to try the plans with them.
 fn best_for_two(question: Question, entrants: [Entrant]) -> Score {
   claim every search: Search {
-    if are_entrants(entrants, question, search)
-        and search.rules.quarters == question.night.quarters.size {
-      (any fairest in question.handovers {
-        result.is_right_for(question, search, :handover(fairest))
-      })
-        and every other in question.handovers {
-          is_unbeaten(result.merit(), question, search, :handover(other))
-        }
+    if are_entrants(entrants, question, search) {
+      result.is_achieved(question, search) and every other in question.handovers {
+        is_unbeaten(result.merit(), question, search, :handover(other))
+      }
     }
   }
 
@@ -243,32 +239,20 @@ fn best_for_two(question: Question, entrants: [Entrant]) -> Score {
   var best = best_with(question, entrants, :handover(ceilings[0].handover))
   for position in 1..ceilings.size {
     invariant every search: Search {
-      if are_entrants(entrants, question, search)
-          and search.rules.quarters == question.night.quarters.size {
-        (any fairest in question.handovers {
-          best.is_right_for(question, search, :handover(fairest))
-        })
-          and every earlier in ceilings[..position] {
-            is_unbeaten(best.merit(), question, search, :handover(earlier.handover))
-          }
+      if are_entrants(entrants, question, search) {
+        best.is_achieved(question, search) and every tried in ceilings[..position] {
+          is_unbeaten(best.merit(), question, search, :handover(tried.handover))
+        }
       }
     }
-
-    ceiling = ceilings[position]
 
     // A ceiling that only ties may still hide a plan with a shorter hold.
-    if ceiling.rest.compare(best.rest) < 0 { continue }
-    rival = best_with(question, entrants, :handover(ceiling.handover))
-    spec (so_far, new) = (best.merit(), rival.merit())
+    if ceilings[position].rest.compare(best.rest) < 0 { continue }
+
+    rival = best_with(question, entrants, :handover(ceilings[position].handover))
+    proof better_is_unbeaten(rival.merit(), best.merit(), question)
+    proof better_is_unbeaten(best.merit(), rival.merit(), question)
     if rival.beats(best) { best = rival }
-    prove every search: Search, staffing: Staffing {
-      if is_unbeaten(so_far, question, search, staffing)
-          or is_unbeaten(new, question, search, staffing) {
-        is_unbeaten(best.merit(), question, search, staffing)
-      }
-    } by {
-      stays_unbeaten(best.merit(), so_far, question, search, staffing)
-    }
   }
 
   best

@@ -12,11 +12,13 @@ spec fn are_entrants(entrants: [Entrant], question: Question, search: Search) ->
       and could_win(question, search, entrant.rounds, entrant.plan)
   }
 
-  are_eligible and every rounds: List<Size>, plan: Plan {
-    if could_win(question, search, rounds, plan) {
-      any entrant in entrants { entrant.rounds == rounds and entrant.plan == plan }
+  search.rules.quarters == question.night.quarters.size
+    and are_eligible
+    and every rounds: List<Size>, plan: Plan {
+      if could_win(question, search, rounds, plan) {
+        any entrant in entrants { entrant.rounds == rounds and entrant.plan == plan }
+      }
     }
-  }
 }
 
 spec fn Rest.ways(self) -> (Int, Int) { (@worse_off.value(), @better_off.value()) }
@@ -36,6 +38,11 @@ spec fn Score.is_right_for(self, question: Question, search: Search, staffing: S
     and @merit() == merit(question, @entrant.rounds, @entrant.plan, staffing)
 }
 
+// Whether it's that with one of the question's handovers.
+spec fn Score.is_achieved(self, question: Question, search: Search) -> Bool {
+  any fairest in question.handovers { @is_right_for(question, search, :handover(fairest)) }
+}
+
 proof fn best_of_all_is_unbeaten(
   best: Merit,
   entrants: [Entrant],
@@ -51,16 +58,11 @@ proof fn best_of_all_is_unbeaten(
   claim is_unbeaten(best, question, search, staffing)
 }
 
-proof fn stays_unbeaten(
-  better: Merit,
-  best: Merit,
-  question: Question,
-  search: Search,
-  staffing: Staffing,
-) {
-  require not best.outranks(better)
-  claim if is_unbeaten(best, question, search, staffing) {
-    is_unbeaten(better, question, search, staffing)
+proof fn better_is_unbeaten(one: Merit, other: Merit, question: Question) {
+  claim every search: Search, staffing: Staffing {
+    if is_unbeaten(other, question, search, staffing) and not other.outranks(one) {
+      is_unbeaten(one, question, search, staffing)
+    }
   }
 }
 
