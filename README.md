@@ -2,7 +2,7 @@
 
 Gives the exact chance that an on-call physician gets an unbroken stretch of sleep. It compares
 ways to hold routine calls for set rounds, and times to hand over between two physicians, and finds
-the fairest.
+the fairest. It can also search for the best round times.
 
 ## Running it
 
@@ -46,11 +46,59 @@ read standard input.
 | `--rounds TIMES` | Compare rounds at these times. Can be repeated. |
 | `--handovers TIMES` | Compare just these handover times, and not every quarter hour. |
 | `--briefing MINUTES` | How long both physicians are up for the handover. The default, 0, wakes neither. |
+| `--search COUNT` | Find the best times for up to this many rounds, from 1 to 95. |
+| `--keep TIMES` | Search only the plans that include these rounds. Can be repeated. |
+| `--max-average MINUTES` | The longest average hold that a winner of the search may have. |
 | `--exact` | Print each chance and average hold as a fraction, with no rounding. |
 
-With neither `--every` nor `--rounds`, it compares rounds that are as far apart as the limit allows.
-The exit code is 1 for a mistake in the file, 2 for a wrong option or a file that can't be read, and
-3 if the output couldn't be written. If a pipe's reader goes away, it ends quietly with 141.
+With no `--every`, `--rounds` or `--search`, it compares rounds that are as far apart as the limit
+allows. The exit code is 1 for a mistake in the file, 2 for a wrong option, a search that's refused
+or a file that can't be read, and 3 if the output couldn't be written. If a pipe's reader goes away,
+it ends quietly with 141.
+
+## Finding the best round times
+
+    tmp/unbroken examples/ward.csv --urgent 30 --routine 5 --settle 15 --limit 180 \
+      --goal 300 --search 3
+
+This searches every plan of one, two or three rounds that keeps the limit. Its report begins:
+
+    Chance of 5h of unbroken sleep between 23:00 and 07:00
+
+    Routine calls                   No handover  Fairest handover  First physician  Second physician  Average hold
+    as they come                         10.55%             02:45           60.92%            59.58%       0.0 min
+    in rounds at 00:30,01:00,04:00       25.60%             02:30           89.22%            88.58%      75.5 min
+    in rounds at 00:30,01:30,04:00       27.50%             02:30           88.08%            88.58%      70.0 min
+
+    Plans searched: 844
+    Best found for two physicians: in rounds at 00:30,01:00,04:00
+    Best found for one physician: in rounds at 00:30,01:30,04:00
+
+    Fairest: hand over at 02:30, with routine calls in rounds at 00:30,01:00,04:00.
+    The worse-off physician's chance is 88.58%.
+
+The winner for two physicians gives the worse-off one the best chance at its fairest handover, and
+then the other. The winner for one has the best "No handover" chance. A tie goes to the shorter
+average hold, then to fewer rounds, and then to the earlier rounds. `--keep` and `--max-average`
+narrow the search, and leave the other rows alone.
+
+A search is refused at once if no plan could win, or if it has over 20,000 plans. These times were
+measured on four cores, and some runs took twice as long:
+
+| Night | Options | Plans | Time |
+|-|-|-:|-:|
+| The example | `--limit 180 --goal 300 --search 3` | 844 | 0.3 s |
+| The example | `--limit 180 --goal 60 --search 3` | 844 | 1.3 s |
+| The example | `--limit 480 --goal 300 --search 3` | 4,991 | 1.6 s |
+| The example | `--limit 180 --goal 300 --search 4` | 13,279 | 3.3 s |
+| The example | `--limit 180 --goal 60 --search 4` | 13,279 | 25 s |
+| A whole day | `--limit 720 --goal 720 --search 2` | 1,223 | 42 s |
+| A whole day | `--limit 525 --goal 720 --search 3 --handovers 12:00` | 15,390 | 5 min |
+
+The whole day is the one in test/largest.sh, with its handling times, and the last search used
+110 MB. A handover time is skipped if urgent calls alone would make it worse than the best found so
+far. Fewer can be skipped when the goal is easy to meet, and then a whole day could take hours. Use
+`--handovers` to try fewer.
 
 ## What it assumes
 The odds are exact for this picture of a night:
@@ -64,7 +112,7 @@ The odds are exact for this picture of a night:
 - A round wakes the physician on duty only if a call is held for it. Calls that are still held when
   the night ends are put through then.
 
-NOTES.md has the finer rules, and the open questions.
+NOTES.md has the finer rules, and an open question.
 
 ## What's proved, and what's tested
 The proofs start from the file and the options once they've been read, and stop at the figures and
@@ -74,12 +122,14 @@ Proved, for every night and all options:
 
 - The report is worked out from the night and the options that were read, with nothing changed on
   the way.
-- The plans compared are just those that were asked for, or the default, and "as they come". Each
-  has its rounds at the times that its option gives, through to the night's last quarter hour.
+- The plans compared are just those that were asked for, or the default, "as they come" and any
+  search's winners. Each has its rounds at the times that its name gives, through to the night's
+  last quarter hour.
 - The handover times compared are just those in `--handovers`, or else every quarter hour that
   leaves each physician some of the night. The goal and the other lengths of time are those given.
-- Options that were read are refused only if a time doesn't suit the night, or a plan could hold a
-  routine call beyond `--limit`. The default rounds and handovers are never refused.
+- Apart from a search's `no plan` and `too many`, options that were read are refused only if a time
+  doesn't suit the night, or a plan could hold a routine call beyond `--limit`. The default rounds
+  and handovers are never refused.
 - Under every plan that's compared, no routine call is held beyond `--limit`.
 - An urgent call is put through in the quarter hour when it comes in, and wakes the physician on
   duty.
@@ -93,13 +143,22 @@ Proved, for every night and all options:
   chosen one.
 - The "Fairest:" line is written from a plan and a time that were compared, and no other pair of
   them is better for the worse-off physician.
+- Each average hold is exact before it's rounded, and none exceeds `--limit`.
+- "Plans searched" counts each plan that keeps `--limit`, COUNT and `--keep` once, and no other.
+- Each winner keeps those and `--max-average`. No plan that also keeps them is better by that
+  winner's measure, or should have won a tie with it. Skipping handover times doesn't change that.
+- A winner is the very plan that `--rounds` makes of the times in its name, and its row is worked
+  out as any other's is.
 
 Only tested:
 
+- That a search is refused just when no plan could win or there are over 20,000, and promptly.
 - Reading the file and the options, and printing the report once it's written.
-- Which of several choices wins when they tie for the worse-off physician.
+- Which handover, and which row for "Fairest:", is chosen when several tie for the worse-off
+  physician.
 - Writing the report: its wording and order, which figure goes in which place, reducing fractions
-  and rounding. That includes asking for the right two physicians' odds in the last table.
+  and rounding. That includes asking for the right two physicians' odds in the last table, not
+  repeating a winner's row, and showing a hold of zero where no routine call is possible.
 - That the rules in src/definition.stet, which go by quarter hours, fit a night that's played out
   minute by minute.
 - The error messages and exit codes, and that a run finishes without crashing.
@@ -108,7 +167,9 @@ The main test runs the command on random nights and options, and compares every 
 or the refusal of a plan, with a separate model that plays out each possible night minute by minute.
 Those nights are up to four and a half hours long, with up to eight calls in doubt and any number
 that are certain. A whole day is compared too, and a short night in which every call is in doubt.
+Searches are compared in the same way, on nights of up to nine quarter hours, where the model tries
+every set of rounds.
 
-The example takes under a tenth of a second. Longer nights, limits and decimals take longer. The
-slowest input tried, a whole day with a day-long limit and chances of 17 digits, took about half a
-minute and 180 MB.
+Without a search, the example takes under a tenth of a second. Longer nights, limits and decimals
+take longer. The slowest such input tried, a whole day with a day-long limit and chances of 17
+digits, took about half a minute and 180 MB.
