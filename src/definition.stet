@@ -5,7 +5,7 @@ part harms
 import ./chance { Chance }
 import ./night { Forecast, Night }
 import ./shift { Shift }
-import ./switchboard { Calls, Plan, longest_wait }
+import ./switchboard { Calls, Plan, keeps_limit, longest_wait }
 
 // The fields mean what a `shift.State`'s do, but have no upper bounds.
 pub spec data Progress { held: Int, awake_for: Int, current: Int, longest: Int }

@@ -91,12 +91,12 @@ proof fn only_later_calls_are_held(shift: Shift, calls: [Calls], from: Int) {
   }
 }
 
-// No plan's average hold exceeds its limit.
-pub proof fn average_hold_keeps_limit(night: Night, plan: Plan) {
-  require plan.routings.size == night.quarters.size
-  claim minutes_held(night, plan) <= plan.limit * calls_in_all(night)
+// No plan's average hold exceeds a limit that it keeps.
+pub proof fn average_hold_keeps_limit(night: Night, plan: Plan, limit: Int) {
+  require plan.routings.size == night.quarters.size and keeps_limit(plan.routings, limit)
+  claim minutes_held(night, plan) <= limit * calls_in_all(night)
 
-  early_holds_keep_limit(night, plan, night.quarters.size)
+  early_holds_keep_limit(night, plan, limit, night.quarters.size)
 }
 
 // No quarter hour's callers count for more or less in the average than their chance of calling.
@@ -116,14 +116,14 @@ proof fn cases_divide_evenly(quarters: [Forecast], offset: Int) {
   if offset < quarters.size - 1 { cases_divide_evenly(quarters[..quarters.size - 1], offset) }
 }
 
-proof fn early_holds_keep_limit(night: Night, plan: Plan, until: Int) {
-  require 0 <= until <= plan.routings.size
+proof fn early_holds_keep_limit(night: Night, plan: Plan, limit: Int, until: Int) {
+  require 0 <= until <= plan.routings.size and keeps_limit(plan.routings, limit)
   claim range_list(0, until)
       .sum(offset => ways_with_routine(night, offset) * longest_wait(plan.routings, offset))
-    <= plan.limit * range_list(0, until).sum(offset => ways_with_routine(night, offset))
+    <= limit * range_list(0, until).sum(offset => ways_with_routine(night, offset))
 
   if until > 0 {
-    early_holds_keep_limit(night, plan, until - 1)
-    prove longest_wait(plan.routings, until - 1) <= plan.limit
+    early_holds_keep_limit(night, plan, limit, until - 1)
+    prove longest_wait(plan.routings, until - 1) <= limit
   }
 }
