@@ -1,9 +1,10 @@
 # Notes
 
 ## Open questions about the spec
-- **Which refusal is right when a search has over 20,000 plans, and `--max-average` would rule out
-  all of them?** Here it's `too many`, since such plans still count as searched. The scheduler hears
-  `no plan` once they've narrowed the search.
+- **May quiet hours hold a routine call beyond `--limit`?** Here they may not, since rule 2 always
+  holds. The command is refused if the quiet hours are longer than the limit, or if putting off an
+  `--every` round leaves a longer gap. So a ward with four quiet hours needs `--limit 240` or more,
+  and that limit then applies to the rest of the night too.
 
 ## Rules that must always hold
 1. An urgent call is never delayed to protect sleep.
@@ -19,6 +20,9 @@
 9. A winner keeps `--limit`, the count in `--search`, `--keep` and `--max-average`.
 10. A winner's figures are just what `--rounds` gives for the same times.
 11. No plan's average hold exceeds the limit.
+12. Under every plan that's compared or searched, no routine call is put through inside the quiet
+    hours.
+13. Without `--quiet`, no report is affected by the rules for quiet hours.
 
 ## Other rules that a user would notice
 - A call's wait ends when it's put through, even if the physician is busy and starts it later. So a
@@ -35,8 +39,8 @@
 - A routine call in the quarter hour that begins with a round has missed it, and waits for the next.
   So no two rounds may be further apart than the limit, even where a routine call's chance is zero.
   The start and the end of the night count as rounds.
-- A held call goes to whoever is on duty at its round, and a round at the handover time is the
-  second physician's. The first physician finishes any calls already put through to them.
+- A held call goes to whoever is on duty when it's put through, which at the handover time is the
+  second physician. The first physician finishes any calls already put through to them.
 - A briefing is added to each physician's work at the handover time. One who is still busy doesn't
   keep the other waiting.
 - Rests are rounded down to whole quarter hours. A goal is whole quarter hours too, so this doesn't
@@ -48,19 +52,30 @@
   name it, with its times in the night's order, and is left out if a row already has that name. The
   same times in another order are another name.
 - Plans are ranked by the same two chances, and a tie goes to the first in the report. So routine
-  calls are only held if that helps someone.
-- The average hold is how long a routine call in each quarter hour would be held, until its round or
-  the night's end, weighted by the routine chances. It's zero if no routine call is possible. It's
-  printed with one decimal, and halves round up.
-- A search tries every plan that has from one to COUNT rounds, keeps the limit and includes the
-  `--keep` times. Its rounds are after the night's start and before its end, and any other `--keep`
-  time is refused. Kept times count toward COUNT, and one that's given twice counts once.
+  calls are only held for rounds if that helps someone.
+- The average hold is how long a routine call in each quarter hour would be held, until its round,
+  the end of the quiet hours or the night's end, weighted by the routine chances. It's zero if no
+  routine call is possible. It's printed with one decimal, and halves round up.
+- A search tries every plan that has from one to COUNT rounds, keeps the limit, includes the
+  `--keep` times and has no round inside the quiet hours. Its rounds are after the night's start and
+  before its end, and any other `--keep` time is refused. Kept times count toward COUNT, and one
+  that's given twice counts once.
 - A plan whose exact average hold is above `--max-average` counts as searched, but can't win.
 - The winner for two physicians is best for the worse-off one at its fairest handover, and then for
   the other. The winner for one has the best "No handover" chance. For both, a tie goes to the
   shorter average hold, then to fewer rounds, and then to the earlier round where they first differ.
 - A search replaces the default rounds. `--keep` and `--max-average` apply to no other row, so
   "Fairest:" may choose a plan that doesn't keep them. Without `--search`, both are refused.
-- A search is refused if no plan could win, or if it has over 20,000 plans.
+- A search is refused if no plan could win, as when the whole night is quiet. One with over 20,000
+  plans is refused as `too many`, whatever `--max-average` says.
+- `--quiet FROM-TO` is given once at most. Both times are on the night's quarter hours, and FROM is
+  earlier in the night. On a whole day, the time when it starts and ends is the start as FROM, and
+  the end as TO. A time is inside if it's after FROM and before TO, so a round may be at either.
+- With quiet hours, "as they come" holds a routine call that comes in at FROM or inside until TO.
+  An `--every` round inside is put off until TO, where several make one round. There's no round at
+  TO otherwise, unless one was due then. A `--rounds` or `--keep` time inside is refused, and the
+  default rounds are left out.
+- Quiet hours that are longer than the limit are refused, even where a routine call's chance is
+  zero. Work that was put through by FROM may run on into them, and a handover may be inside.
 - 100.00% means certain and 0.00% impossible. A chance that would round to either is printed as
   `>99.99%` or `<0.01%`. A length of rest that's impossible for both physicians has no row.
