@@ -1,5 +1,6 @@
 // Decides when each call is put through to the physician on duty.
 import ./clock { Minutes, minutes_per_day, minutes_per_quarter, quarters_per_day }
+import ./quiet { QuietHours, fits_limit }
 
 // The calls that come in during one quarter hour.
 pub data Calls { urgent: Bool, routine: Bool }
@@ -74,11 +75,25 @@ pub fn Plan.wait(self, offset: Size) -> Int {
   (until - offset) * minutes_per_quarter
 }
 
-pub fn Plan.without_rounds(quarters: Size, limit: Minutes) -> Plan {
+// Puts routine calls through as they come, but holds them from the start of any quiet hours.
+pub fn Plan.without_rounds(quarters: Size, limit: Minutes, quiet: QuietHours? = none) -> Plan {
+  proved require fits_limit(quiet, limit)
   claim result.limit == limit and result.routings.size == quarters
-  claim every routing in result.routings { routing == :put_through }
+  claim every offset, routing in result.routings {
+    routing
+      == if quiet is some(hours) and hours.from <= offset < hours.until {
+        :hold
+      } else {
+        :put_through
+      }
+  }
 
-  Plan { routings: List.filled(quarters, Routing.put_through), limit }
+  routings = List.filled_by(quarters, offset => {
+    is_held = quiet is some(hours) and hours.from <= offset < hours.until
+    if is_held { Routing.hold } else { Routing.put_through }
+  })
+
+  Plan { routings, limit }
 }
 
 // Under this plan, no routine call wakes anyone.

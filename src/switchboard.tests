@@ -51,6 +51,15 @@ test "rounds are accepted just when no call waits too long" (
   }
 }
 
-test "nothing waits without rounds" {
+test "nothing waits without rounds or quiet hours" {
   expect longest_wait_seen(Plan.without_rounds(8, 0).routings) == 0
+}
+
+test "quiet hours hold calls from their start until their end, which may be the night's" {
+  expect Plan.without_rounds(4, 30, QuietHours { from: 1, until: 3 }).routings
+    == [:put_through, :hold, :hold, :put_through]
+
+  (from, until) = (each(0..4), each(4..9))
+  plan = Plan.without_rounds(8, 120, QuietHours { from, until })
+  expect longest_wait_seen(plan.routings) == (until - from) * 15
 }
