@@ -2,14 +2,23 @@
 part proofs/candidates
 
 import ./clock { Minutes, minutes_per_quarter, quarters_per_day }
+import ./quiet { QuietHours, fits_limit, is_inside }
 import ./switchboard { Routing, keeps_limit, longest_wait, next_release }
 
 // No round is searched at the night's start, so a whole day has room for all but one.
 pub type RoundCount = Int where 1 <= it <= quarters_per_day - 1
 
 // What every plan has to meet, in a night of this many quarter hours.
-pub data Rules { quarters: Size, limit: Minutes, most_rounds: RoundCount, keep: List<Size> }
-  where 2 <= quarters <= quarters_per_day and every offset in keep { 0 < offset < quarters }
+pub data Rules {
+  quarters: Size,
+  limit: Minutes,
+  most_rounds: RoundCount,
+  keep: List<Size>,
+  quiet: QuietHours? = none,
+}
+  where 2 <= quarters <= quarters_per_day,
+    every offset in keep { 0 < offset < quarters and not is_inside(offset, quiet) },
+    fits_limit(quiet, limit) and not is_inside(quarters, quiet)
 
 pub spec fn Rules.allow(self, rounds: [Size]) -> Bool {
   is_in_order = every at, round in rounds {
@@ -19,6 +28,7 @@ pub spec fn Rules.allow(self, rounds: [Size]) -> Bool {
   is_in_order
     and 1 <= rounds.size <= @most_rounds
     and keeps_limit(@routings(rounds), @limit)
+    and rounds.all(round => not is_inside(round, @quiet))
     and every kept in @keep { rounds.has(kept) }
 }
 
@@ -28,7 +38,7 @@ pub spec fn Rules.routings(self, rounds: [Size]) -> [Routing] {
 }
 
 // Why there's no list of plans.
-pub type Obstacle = limit_too_short | needs_rounds(Size) | too_many_plans
+pub type Obstacle = limit_too_short | quiet_all_night | needs_rounds(Size) | too_many_plans
 
 // Returns every plan that meets the rules, unless there are none, or more than `most_plans`.
 pub fn list(rules: Rules, most_plans: Size) -> List<List<Size>> {
@@ -39,7 +49,7 @@ pub fn list(rules: Rules, most_plans: Size) -> List<List<Size>> {
     }
   }
 
-  claim if fails Obstacle.limit_too_short or fails Obstacle.needs_rounds(_) {
+  claim if fails and not fails Obstacle.too_many_plans {
     every plan: List<Size> { not rules.allow(plan) }
   }
 
@@ -51,6 +61,7 @@ pub fn list(rules: Rules, most_plans: Size) -> List<List<Size>> {
   }
 
   if rules.limit < minutes_per_quarter { fail Obstacle.limit_too_short }
+  if rules.quiet == QuietHours { from: 0, until: rules.quarters } { fail Obstacle.quiet_all_night }
 
   outlooks = List.filled_by(rules.quarters, offset => Outlook {
     deadline: rules.deadline(offset),
@@ -74,7 +85,7 @@ fn Rules.deadline(self, offset: Size) -> Size {
     if offset < kept < deadline { deadline = kept }
   }
 
-  deadline
+  if @quiet is some(hours) and is_inside(deadline, hours) { hours.from } else { deadline }
 }
 
 // The fewest rounds that can follow this offset, which is with each as late as it can be.
@@ -95,7 +106,7 @@ fn Rules.plans_starting_with(
   room: Size,
 ) -> List<List<Size>> {
   proved require @foresee(outlooks) and rounds.size <= @most_rounds
-  claim not fails Obstacle.limit_too_short and not fails Obstacle.needs_rounds(_)
+  claim succeeds or fails Obstacle.too_many_plans
   claim if succeeds {
     every plan: List<Size> {
       result.count_of(plan) == if @completes(plan, rounds) { 1 } else { 0 }
@@ -115,6 +126,8 @@ fn Rules.plans_starting_with(
       plans.count_of(plan)
         == if @completes(plan, rounds) and (plan.get(rounds.size) else 0) < next { 1 } else { 0 }
     }
+
+    if is_inside(next, @quiet) { continue }
 
     prove every plan: List<Size> {
       @completes(plan, rounds + [next])

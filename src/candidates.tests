@@ -28,10 +28,38 @@ test "a whole day's few plans are found among its countless dead ends" {
   expect list(whole_day(each(30, 1440), 95), 20_000) fails :too_many_plans
 }
 
+test "a round may be at either end of the quiet hours, but not inside them" {
+  quiet = QuietHours { from: 1, until: 4 }
+  expect list(Rules { quarters: 6, limit: 60, most_rounds: 2, keep: [], quiet }, 9)
+    == [[1, 4], [1, 5], [4], [4, 5]]
+}
+
+test "quiet hours can call for more rounds, or leave no time for any" {
+  expect list(
+    Rules { ..whole_day(720, 1), quiet: QuietHours { from: 47, until: 49 } },
+    9,
+  ) fails :needs_rounds(2)
+  expect list(
+    Rules { ..whole_day(1440, 95), quiet: QuietHours { from: 0, until: 96 } },
+    9,
+  ) fails :quiet_all_night
+  expect list(Rules { ..whole_day(1440, 95), quiet: QuietHours { from: 0, until: 95 } }, 1)
+    == [[95]]
+}
+
+test "rounds that would leave the next one due in the quiet hours are no dead end" {
+  rules = Rules { ..whole_day(30, 48), quiet: QuietHours { from: 93, until: 95 } }
+  expect list(rules, 47).size == 47
+}
+
 // Tries every set of rounds.
 fn plain_list(rules: Rules) -> List<List<Size>> {
   var sets: List<List<Size>> = [[]]
-  for offset in 1..rules.quarters { sets = sets + sets.map(rounds => rounds + [offset]) }
+  for offset in 1..rules.quarters {
+    if rules.quiet is some(hours) and hours.from < offset < hours.until { continue }
+    sets = sets + sets.map(rounds => rounds + [offset])
+  }
+
   sets
     .filter(rounds => {
       var since = 0
@@ -45,22 +73,39 @@ fn plain_list(rules: Rules) -> List<List<Size>> {
     .sorted()
 }
 
-test "the plans are those found by trying every set, if there's room for all" (seed: u64) {
-  var rng = random.new(seed)
+fn draw_rules(edit rng: random.Rng) -> Rules {
   quarters = 2 + rng.below(11)
-  rules = Rules {
+  Rules {
     quarters,
     limit: 15 + rng.below(15 * quarters),
     most_rounds: 1 + rng.below(quarters),
     keep: List.filled_by(rng.below(4), _ => 1 + rng.below(quarters - 1)),
   }
+}
 
+fn expect_plain_list(rules: Rules) {
   expected = plain_list(rules)
   if expected.is_empty() {
-    fewest = plain_list(Rules { ..rules, most_rounds: 95 }).map(rounds => rounds.size).min()
-    expect list(rules, 9999) fails :needs_rounds(needed) and needed == fewest
+    match plain_list(Rules { ..rules, most_rounds: 95 }).map(rounds => rounds.size).min() {
+      some(fewest) => expect list(rules, 9999) fails :needs_rounds(needed) and needed == fewest
+      none => expect list(rules, 9999) fails :quiet_all_night
+    }
   } else {
     expect list(rules, expected.size) == expected
     expect list(rules, expected.size - 1) fails :too_many_plans
   }
+}
+
+test "the plans are those found by trying every set, if there's room for all" (seed: u64) {
+  var rng = random.new(seed)
+  expect_plain_list(draw_rules(edit rng))
+}
+
+test "so are the plans with quiet hours" (seed: u64) {
+  var rng = random.new(seed)
+  rules = draw_rules(edit rng)
+  from = rng.below(rules.quarters)
+  until = from + 1 + rng.below(min(rules.limit / 15, rules.quarters - from))
+  keep = rules.keep.filter(kept => not (from < kept < until))
+  expect_plain_list(Rules { ..rules, keep, quiet: QuietHours { from, until } })
 }

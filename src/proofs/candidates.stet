@@ -2,7 +2,8 @@
 part of candidates
 
 spec fn Rules.due(self, offset: Int) -> Int {
-  first_kept(@keep, offset, min(offset + @limit / 15, @quarters))
+  latest = first_kept(@keep, offset, min(offset + @limit / 15, @quarters))
+  if @quiet is some(hours) and hours.from < latest < hours.until { hours.from } else { latest }
 }
 
 // The first of these that's after `offset` and before `otherwise`.
@@ -38,7 +39,10 @@ spec fn Rules.on_time(self, plan: [Size], position: Int) -> Bool {
 
   latest = previous(plan, position)
   next = plan.get(position) else return @due(latest) == @quarters
-  latest < next <= @due(latest) and next < @quarters and @on_time(plan, position + 1)
+  latest < next <= @due(latest)
+    and next < @quarters
+    and not is_inside(next, @quiet)
+    and @on_time(plan, position + 1)
 }
 
 spec fn Rules.completes(self, plan: [Size], rounds: [Size]) -> Bool {
@@ -60,7 +64,7 @@ proof fn no_fewer_will_do(rules: Rules, plan: [Size], position: Int, offset: Int
 // The plans that go on from these rounds to `next` are those that start with both.
 proof fn next_round(rules: Rules, plan: [Size], rounds: [Size], next: Size) {
   require previous(rounds, rounds.size) < next <= rules.due(previous(rounds, rounds.size))
-  require next < rules.quarters
+  require next < rules.quarters and not is_inside(next, rules.quiet)
   claim rules.completes(plan, rounds + [next])
     == (rules.completes(plan, rounds) and plan.get(rounds.size) == next)
   claim if rules.completes(plan, rounds + [next]) {
