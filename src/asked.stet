@@ -3,6 +3,7 @@
 import ./clock { Time }
 import ./night { Night }
 import ./options { Options, QuarterHours, Schedule, Search }
+import ./quiet { QuietHours }
 import ./shift { Handling }
 import ./switchboard { Routing, keeps_limit, longest_wait }
 
@@ -13,6 +14,30 @@ pub spec fn handling(options: Options) -> Handling {
     settle: options.settle,
     handover: options.briefing,
   }
+}
+
+// This is none if there's no --quiet, or its times don't suit the night.
+pub spec fn quiet_hours(options: Options, night: Night) -> QuietHours? {
+  span = try options.quiet
+
+  // FROM is less than a day after the night's start, and TO is up to a day after it.
+  from = (span.from.since_midnight - night.start.since_midnight).floor_mod(24 * 60)
+  to = (span.to.since_midnight - night.start.since_midnight - 1).floor_mod(24 * 60) + 1
+  if from % 15 != 0 or to % 15 != 0 or not (from < to <= night.quarters.size * 15) { return none }
+  QuietHours { from: from / 15, until: to / 15 }
+}
+
+pub spec fn quiet_suits(options: Options, night: Night) -> Bool {
+  hours = quiet_hours(options, night) else return options.quiet is none
+  (hours.until - hours.from) * 15 <= options.limit
+}
+
+spec fn is_inside(offset: Int, quiet: QuietHours?) -> Bool {
+  quiet is some(hours) and hours.from < offset < hours.until
+}
+
+pub spec fn is_quiet_at(time: Time, night: Night, quiet: QuietHours?) -> Bool {
+  any offset in 0..night.quarters.size { night.is_at(offset, time) and is_inside(offset, quiet) }
 }
 
 pub spec fn for_handover(options: Options, night: Night, offset: Int) -> Bool {
@@ -34,35 +59,59 @@ pub spec fn for_schedule(options: Options, schedule: Schedule) -> Bool {
 }
 
 spec fn has_default_rounds(options: Options) -> Bool {
-  options.every.is_empty() and options.rounds.is_empty() and options.search is none
+  options.every.is_empty()
+    and options.rounds.is_empty()
+    and options.search is none
+    and options.quiet is none
 }
 
 // What a schedule has the switchboard do in each quarter hour of the night.
-pub spec fn routings(schedule: Schedule, night: Night) -> [Routing] {
-  range_list(0, night.quarters.size).map(offset => routing(schedule, night, offset))
+pub spec fn routings(schedule: Schedule, night: Night, quiet: QuietHours?) -> [Routing] {
+  range_list(0, night.quarters.size).map(offset => routing(schedule, night, quiet, offset))
 }
 
-spec fn routing(schedule: Schedule, night: Night, offset: Int) -> Routing {
+spec fn routing(schedule: Schedule, night: Night, quiet: QuietHours?, offset: Int) -> Routing {
   match schedule {
-    :as_they_come => :put_through
-    :rounds_every(interval) => if offset % (interval / 15) == 0 { :round } else { :hold }
+    :as_they_come => if quiet?.from == offset or is_inside(offset, quiet) {
+      :hold
+    } else {
+      :put_through
+    }
+    :rounds_every(interval) => if has_round_every(interval, offset, quiet) { :round } else { :hold }
     :rounds_at(times) => if includes(times.list, night, offset) { :round } else { :hold }
   }
 }
 
-// Whether every plan that's asked for is within the limit, and has its rounds in the night.
+pub spec fn has_round_every(interval: QuarterHours, offset: Int, quiet: QuietHours?) -> Bool {
+  step = interval / 15
+  keeps_its_time = offset % step == 0 and not is_inside(offset, quiet)
+  was_put_off = quiet?.until == offset
+    and any due in 0..offset { due % step == 0 and is_inside(due, quiet) }
+  keeps_its_time or was_put_off
+}
+
+// Whether every plan that's asked for is within the limit, and has its rounds in the night but not
+// inside the quiet hours.
 pub spec fn schedules_suit(options: Options, night: Night) -> Bool {
   every schedule: Schedule {
-    if for_schedule(options, schedule) { schedule_suits(schedule, night, options.limit) }
+    if for_schedule(options, schedule) {
+      schedule_suits(schedule, night, options.limit, quiet_hours(options, night))
+    }
   }
 }
 
-pub spec fn schedule_suits(schedule: Schedule, night: Night, limit: Int) -> Bool {
-  if schedule is :rounds_at(times) and not times.list.all(time => is_in_night(time, night)) {
+pub spec fn schedule_suits(
+  schedule: Schedule,
+  night: Night,
+  limit: Int,
+  quiet: QuietHours?,
+) -> Bool {
+  if schedule is :rounds_at(times)
+      and times.list.any(time => not is_in_night(time, night) or is_quiet_at(time, night, quiet)) {
     return false
   }
 
-  keeps_limit(routings(schedule, night), limit)
+  keeps_limit(routings(schedule, night, quiet), limit)
 }
 
 pub spec fn handovers_suit(options: Options, night: Night) -> Bool {
@@ -76,6 +125,7 @@ pub spec fn for_search(options: Options, night: Night, search: Search?) -> Bool 
   options.search == rules.most_rounds
     and options.limit == rules.limit
     and options.max_average == max_average
+    and rules.quiet == quiet_hours(options, night)
     and rules.quarters == night.quarters.size
     and every offset: Size { rules.keep.has(offset) == for_keep(options, night, offset) }
 }
@@ -87,7 +137,9 @@ spec fn for_keep(options: Options, night: Night, offset: Int) -> Bool {
 
 pub spec fn keep_suits(options: Options, night: Night) -> Bool {
   every times in options.keep {
-    every time in times.list { splits_night(time, night) }
+    every time in times.list {
+      splits_night(time, night) and not is_quiet_at(time, night, quiet_hours(options, night))
+    }
   }
 }
 
@@ -105,9 +157,9 @@ pub spec fn splits_night(time: Time, night: Night) -> Bool {
 }
 
 pub proof fn interval_is_longest_wait(interval: QuarterHours, night: Night) {
-  claim keeps_limit(routings(:rounds_every(interval), night), interval)
+  claim keeps_limit(routings(:rounds_every(interval), night, none), interval)
 
-  plan = routings(:rounds_every(interval), night)
+  plan = routings(:rounds_every(interval), night, none)
   step = interval / 15
   prove every offset in 0..plan.size { longest_wait(plan, offset) <= interval } by {
     next_round = (offset / step + 1) * step

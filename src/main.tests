@@ -257,6 +257,77 @@ test "a search that has no plan, or too many, is refused with the reason" with s
   })
 }
 
+test "quiet hours leave out the default rounds, and are named in the first line" with scenarios {
+  with_tool(() => {
+    expect plans_compared("--limit 60 --quiet 23:30-00:15") == ["as they come"]
+    expect run_command("{short_night} --limit 120 --quiet '23:00 - 1:00'").stdout.lines()[0]
+      == "Chance of 1h15 of unbroken sleep between 23:00 and 01:00, with quiet hours from 23:00 to 01:00"
+  })
+}
+
+test "quiet hours that don't suit the night are refused" with scenarios {
+  with_tool(() => {
+    for (span, time) in [
+      ("23:10-00:00", "23:10"),
+      ("22:45-00:00", "22:45"),
+      ("00:00-01:15", "01:15"),
+    ] {
+      expect run_command("{short_night} --limit 120 --quiet {span}")
+        == refusal(2, "--quiet: {time} isn't a quarter hour of the night from 23:00 to 01:00")
+    }
+
+    for (from, to) in [
+      ("00:15", "23:30"),
+      ("00:00", "00:00"),
+      ("23:00", "23:00"),
+      ("01:00", "01:00"),
+      ("01:00", "23:00"),
+    ] {
+      expect run_command("{short_night} --limit 120 --quiet {from}-{to}")
+        == refusal(2, "--quiet: {from} must come before {to} in the night from 23:00 to 01:00")
+    }
+  })
+}
+
+test "a round that's given inside the quiet hours is refused" with scenarios {
+  with_tool(() => {
+    option = each("--rounds", "--keep")
+    options = "{short_night} --limit 120 --quiet 23:30-00:15 --search 3 {option}"
+    expect run_command("{options} 23:30,00:15").exit_code == 0
+    for time in ["23:45", "00:00"] {
+      expect run_command("{options} 23:30,{time}")
+        == refusal(2, "{option}: {time} is inside the hours given by --quiet")
+    }
+  })
+}
+
+test "quiet hours can't hold a call beyond the limit" with scenarios {
+  with_tool(() => {
+    options = "{short_night} --quiet 23:30-00:15"
+    expect run_command("{options} --limit 45").exit_code == 0
+    expect run_command("{options} --limit 44 {each("", "--every 15", "--search 7")}") == refusal(
+      2,
+      "no plan keeps --limit 44, since --quiet 23:30-00:15 may hold a call for 45 minutes",
+    )
+    expect run_command("{options} --limit 74 --every 45") == refusal(
+      2,
+      "with --quiet, routine calls in rounds every 45m could wait from 23:00 to 00:15, but the"
+        + " limit is 1h14",
+    )
+  })
+}
+
+test "a search that the quiet hours leave no plan is refused" with scenarios {
+  with_tool(() => {
+    expect run_command("{short_night} --limit 120 --search 2 --quiet 23:00-01:00")
+      == refusal(2, "no plan fits --quiet, since it leaves no time in the night for a round")
+    expect run_command("{short_night} --limit 60 --search 1 --quiet 23:45-00:15") == refusal(
+      2,
+      "no plan fits --search 1, since it takes 2 rounds to keep --limit 60, with none inside --quiet",
+    )
+  })
+}
+
 test "a missing or malformed option is refused" with scenarios {
   with_tool(() => {
     for (options, complaint) in [
@@ -271,6 +342,12 @@ test "a missing or malformed option is refused" with scenarios {
       ("--limit 60 --max-average 0", "--max-average only applies with --search"),
       ("--limit 60 --every 20", "whole quarter hours"),
       ("--limit 60 --rounds 00:00,", "commas between them"),
+      ("--limit 60 --quiet", "--quiet"),
+      ("--limit 60 --quiet 00:00", "--quiet"),
+      ("--limit 60 --quiet 00:00-", "--quiet"),
+      ("--limit 60 --quiet=-00:30", "--quiet"),
+      ("--limit 60 --quiet 00:00-00:15-00:30", "--quiet"),
+      ("--limit 60 --quiet 00:00-00:15 --quiet 00:00-00:15", "--quiet"),
     ] {
       result = run_command("{short_night} {options}")
       expect result.exit_code == 2 and result.stdout == ""

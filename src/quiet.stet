@@ -12,3 +12,8 @@ pub fn is_inside(offset: Int, hours: QuietHours?) -> Bool {
 pub fn fits_limit(hours: QuietHours?, limit: Int) -> Bool {
   hours is not some(quiet) or quiet.until - quiet.from <= limit / minutes_per_quarter
 }
+
+// When a round that's due at this offset takes place.
+pub fn put_off(offset: Size, hours: QuietHours?) -> Size {
+  if hours is some(quiet) and is_inside(offset, quiet) { quiet.until } else { offset }
+}

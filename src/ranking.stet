@@ -70,7 +70,7 @@ pub spec fn is_unbeaten(
 // Whether the name gives these rounds' times in order, and the plan is what --rounds makes of it.
 pub spec fn is_named_for(winner: NamedPlan, question: Question, rounds: [Size]) -> Bool {
   :rounds_at(times) = winner.name else return false
-  winner.plan.routings == asked.routings(winner.name, question.night)
+  winner.plan.routings == asked.routings(winner.name, question.night, question.quiet)
     and times.list.size == rounds.size
     and every position, time in times.list { question.night.is_at(rounds[position], time) }
 }

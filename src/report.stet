@@ -81,7 +81,12 @@ fn summary(question: Question, comparisons: [Comparison], style: Style) -> Text 
   }
 
   goal = length(question.goal)
-  section("Chance of {goal} of unbroken sleep between {night.start} and {night.end()}", rows)
+  var title = "Chance of {goal} of unbroken sleep between {night.start} and {night.end()}"
+  if question.quiet is some(hours) {
+    title.add(", with quiet hours from {night.time_at(hours.from)} to {night.time_at(hours.until)}")
+  }
+
+  section(title, rows)
 }
 
 fn winners(findings: Findings) -> Text {
