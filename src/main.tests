@@ -114,6 +114,18 @@ test "a search matches that list, made for every set of rounds" (seed: u64) with
   })
 }
 
+test "reports and searches with quiet hours match that list" (seed: u64) with scenarios {
+  set_time_limit(120s)
+  var rng = random.new(seed)
+  with_tool(() => {
+    for _ in 0..2 {
+      for request in [model_command.draw(edit rng), model_command.draw_search(edit rng)] {
+        expect_same_as_model(model_command.with_quiet_hours(edit rng, request))
+      }
+    }
+  })
+}
+
 fn ward_of(size: Size, chances_at: fn(Int) -> (Thirds, Thirds)) -> Ward {
   Ward {
     quarters: List.filled_by(size, offset => {
@@ -142,6 +154,25 @@ test "the report matches that list for a whole day, which ends when it starts" w
     offset => (if offset % 30 == 7 { 1 } else { 0 }, if offset % 9 == 4 { 3 } else { 0 }),
   )
   request = Request { start: 7 * 60, ward, goal: 50, limit: 1425, every: [95], rounds: [[40, 96]] }
+  with_tool(() => expect_same_as_model(request))
+}
+
+test "a whole day's quiet hours may begin at its start, and last until its end" with scenarios {
+  set_time_limit(120s)
+  day = ward_of(
+    96,
+    offset => (if offset == 50 { 1 } else { 0 }, if offset % 19 == 0 { 3 } else { 0 }),
+  )
+  request = Request {
+    start: 7 * 60,
+    ward: Ward { ..day, quiet: each((0, 96), (0, 30), (70, 96)) },
+    goal: 50,
+    limit: 1440,
+    every: [12],
+    rounds: [[96]],
+    handovers: [[20, 48, 80]],
+  }
+
   with_tool(() => expect_same_as_model(request))
 }
 

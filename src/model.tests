@@ -11,6 +11,7 @@ pub data Quarter { urgent: Thirds, routine: Thirds, has_round: Bool }
 pub data Ward {
   quarters: List<Quarter>,
   holds_calls: Bool,
+  quiet: (Int, Int)? = none,  // FROM and TO, in quarter hours from the start of the night
   urgent_minutes: Int,
   routine_minutes: Int,
   settle_minutes: Int,
@@ -109,7 +110,12 @@ fn Ward.histories(self) -> List<History> {
 }
 
 fn Ward.put_through_at(self, call: Call) -> Int {
-  if call.is_urgent or not @holds_calls { return call.minute }
+  if call.is_urgent { return call.minute }
+  if not @holds_calls {
+    (from, to) = @quiet else return call.minute
+    return if from * 15 <= call.minute < to * 15 { to * 15 } else { call.minute }
+  }
+
   for index, quarter in @quarters {
     if quarter.has_round and index * 15 > call.minute { return index * 15 }
   }

@@ -28,6 +28,10 @@ fn Request.time(self, offset: Int) -> Text {
 
 fn Request.times(self, offsets: [Int]) -> Text { offsets.map(offset => @time(offset)).join(",") }
 
+fn Request.is_inside(self, offset: Int) -> Bool {
+  @ward.quiet is some((from, to)) and from < offset < to
+}
+
 fn length(minutes: Int) -> Text {
   match (minutes / 60, minutes % 60) {
     (0, _) => "{minutes}m"
@@ -52,6 +56,7 @@ pub fn Request.arguments(self) -> Text {
   for offsets in @rounds { text.add(" --rounds {@times(offsets)}") }
   for interval in @every { text.add(" --every {interval * 15}") }
   for offsets in @handovers { text.add(" --handovers {@times(offsets)}") }
+  if @ward.quiet is some((from, to)) { text.add(" --quiet {@time(from)}-{@time(to)}") }
   if @search is some(count) { text.add(" --search {count}") }
   for offsets in @keep { text.add(" --keep {@times(offsets)}") }
   if @max_average is some(minutes) { text.add(" --max-average {minutes}") }
@@ -71,19 +76,27 @@ fn Request.plan_at(self, offsets: [Int]) -> Plan {
   @plan("in rounds at {@times(offsets)}", offset => offsets.has(offset))
 }
 
+fn Request.plan_every(self, interval: Int) -> Plan {
+  var offsets = List<Int>()
+  for due in 0..@size() by interval {
+    var offset = due
+    while @is_inside(offset) { offset += 1 }
+    offsets.push(offset)
+  }
+
+  @plan("in rounds every {length(interval * 15)}", offset => offsets.has(offset))
+}
+
 // The plans that are compared whatever a search finds.
 fn Request.plans(self) -> List<Plan> {
   var intervals = copy @every
-  if @every.is_empty() and @rounds.is_empty() and @search is none and @limit >= 15 {
-    intervals.push(@limit / 15)
-  }
+  has_default = @every.is_empty() and @rounds.is_empty() and @search is none and @ward.quiet is none
+  if has_default and @limit >= 15 { intervals.push(@limit / 15) }
 
   var plans: List<Plan> = [
     Plan { name: "as they come", ward: Ward { ..@ward, holds_calls: false } },
   ]
-  for interval in intervals {
-    plans.push(@plan("in rounds every {length(interval * 15)}", offset => offset % interval == 0))
-  }
+  for interval in intervals { plans.push(@plan_every(interval)) }
 
   plans + @rounds.map(offsets => @plan_at(offsets))
 }
@@ -99,7 +112,8 @@ fn Request.searched(self, count: Int) -> List<List<Int>> {
     ward = @plan_at(offsets).ward
     waits = List.filled_by(@size(), offset => ward.wait_minutes(offset))
     has_kept = @keep.all(kept => kept.all(offset => offsets.has(offset)))
-    not offsets.is_empty() and waits.all(wait => wait <= @limit) and has_kept
+    is_quiet = not offsets.any(offset => @is_inside(offset))
+    not offsets.is_empty() and waits.all(wait => wait <= @limit) and has_kept and is_quiet
   })
 }
 
@@ -136,19 +150,36 @@ fn Request.winners(self) -> List<Plan> {
 
 pub fn Request.has_no_plan(self) -> Bool { @search is some(count) and @could_win(count).is_empty() }
 
-// The complaint about the first plan under which a call could wait too long.
+// The complaint about the first plan under which a call could wait too long, or be put through
+// inside the quiet hours.
 pub fn Request.refusal(self) -> Text? {
+  if @ward.quiet is some((from, to)) and (to - from) * 15 > @limit {
+    return "no plan keeps --limit {@limit}, since --quiet {@time(from)}-{@time(to)} may hold a call"
+      + " for {(to - from) * 15} minutes"
+  }
+
+  cause = if @ward.quiet is none { "" } else { "with --quiet, " }
   for plan in @plans() {
+    given = @rounds.first_where(offsets => @plan_at(offsets) == plan)
+    if given is some(offsets) and @round_inside("--rounds", offsets) is some(message) {
+      return message
+    }
+
     for offset in 0..@size() {
       wait = plan.ward.wait_minutes(offset)
       if wait > @limit {
         stretch = "from {@time(offset)} to {@time(offset + wait / 15)}"
-        return "routine calls {plan.name} could wait {stretch}, but the limit is {length(@limit)}"
+        return "{cause}routine calls {plan.name} could wait {stretch}, but the limit is {length(@limit)}"
       }
     }
   }
 
-  none
+  @round_inside("--keep", @keep.flat_map(offsets => offsets))
+}
+
+fn Request.round_inside(self, option: Str, offsets: [Int]) -> Text? {
+  inside = try offsets.first_where(offset => @is_inside(offset))
+  "{option}: {@time(inside)} is inside the hours given by --quiet"
 }
 
 // One handover under one plan, which is given by its position.
@@ -223,9 +254,13 @@ pub fn Request.report(self) -> List<List<Text>> {
   choices = @choices(plans)
   best = @fairest(choices)
   (goal, time, name) = (length(@goal * 15), @time(best.handover), plans[best.plan].name)
+  ending = match @ward.quiet {
+    some((from, to)) => ", with quiet hours from {@time(from)} to {@time(to)}"
+    none => ""
+  }
 
   var lines: List<List<Text>> = [
-    ["Chance of {goal} of unbroken sleep between {@time(0)} and {@time(@size())}"],
+    ["Chance of {goal} of unbroken sleep between {@time(0)} and {@time(@size())}{ending}"],
     [],
     [
       "Routine calls", "No handover", "Fairest handover", "First physician", "Second physician",
@@ -333,8 +368,12 @@ pub fn draw(edit rng: Rng, most_quarters: Int = 18, most_in_doubt: Int = 8) -> R
   }
 
   if request.every.is_empty() and request.rounds.is_empty() { return request }
+  with_tight_limit(edit rng, request)
+}
 
-  // The limit is mostly at the longest wait, or a minute from it.
+// The limit is mostly at the longest wait, or a minute from it.
+fn with_tight_limit(edit rng: Rng, request: Request) -> Request {
+  size = request.size()
   waits = request.plans().flat_map(plan => List.filled_by(size, at => plan.ward.wait_minutes(at)))
   longest = waits.max() else panic("a night has quarter hours")
   Request {
@@ -352,4 +391,18 @@ pub fn draw_search(edit rng: Rng) -> Request {
     keep: draw_offsets(edit rng, 1, request.size() - 1).map(kept => copy kept.first_items(2)),
     max_average: if rng.below(2) == 0 { none } else { 5 * between(edit rng, 0, 12) },
   }
+}
+
+// Rounds inside the quiet hours are mostly moved out, so that the request isn't just refused.
+pub fn with_quiet_hours(edit rng: Rng, request: Request) -> Request {
+  from = rng.below(request.size())
+  to = between(edit rng, from + 1, request.size())
+  var quiet = Request { ..request, ward: Ward { ..request.ward, quiet: (from, to) } }
+  if rng.below(5) > 0 {
+    quiet.rounds =
+      request.rounds.map(given => given.map(at => if from < at < to { to } else { at }))
+    quiet.keep = request.keep.filter(given => given.all(at => not (from < at < to)))
+  }
+
+  with_tight_limit(edit rng, quiet)
 }
