@@ -1,7 +1,7 @@
 // These tests run the real main on a simulated machine.
 import random
 import server/scenarios { CommandResult, run_command, start_command }
-import ./helpers { night_csv, repeated }
+import ./helpers { at, night_csv, repeated }
 import ./model { Quarter, Thirds, Ward }
 import ./model_command { Request }
 
@@ -691,6 +691,245 @@ test "searches that can't be made are refused, with no report" with scenarios {
     ] {
       result = run_command("- --routine 5 {options}", input: forecast)
       expect result.exit_code == 2 and result.stdout == "" and result.stderr.contains(complaint)
+    }
+  })
+}
+
+test "calls that come in the quiet hours are held until they end" with scenarios {
+  expected = """
+    Chance of 1h of unbroken sleep between 23:15 and 01:15, with quiet hours from 23:30 to 00:45
+
+    Routine calls  No handover  Fairest handover  First physician  Second physician  Average hold
+    as they come        91.94%             00:15          100.00%           100.00%      22.1 min
+
+    Fairest: hand over at 00:15, with routine calls as they come.
+    The worse-off physician's chance is 100.00%.
+
+    Chance of 1h by handover time, with routine calls as they come
+
+    Handover  First physician  Second physician
+    23:30             100.00%           100.00%
+    23:45             100.00%           100.00%
+    00:00             100.00%           100.00%
+    00:15             100.00%           100.00%  <- fairest
+    00:30              94.50%           100.00%
+    00:45              94.50%           100.00%
+    01:00              91.94%           100.00%
+
+    Chance of each longest rest, in whole quarter hours, with the handover at 00:15
+
+    Longest rest  First physician  or longer  Second physician  or longer
+    1h                      0.00%    100.00%            10.00%    100.00%
+    1h15                    5.00%    100.00%             0.00%     90.00%
+    1h30                    5.00%     95.00%            51.12%     90.00%
+    1h45                   45.00%     90.00%            19.44%     38.88%
+    2h                     45.00%     45.00%            19.44%     19.44%
+
+    """
+
+  options = "--urgent 20 --routine 5 --settle 10 --limit 120 --goal 60 --quiet 23:30-00:45"
+  expect_report(options, two_hours, expected)
+}
+
+test "rounds inside the quiet hours are put off, and make one round" with scenarios {
+  forecast = """
+    time,urgent,routine
+    01:00,0%,50%
+    01:15,10%,50%
+    01:30,0%,50%
+    01:45,0%,0%
+    02:00,0%,50%
+    02:15,0%,0%
+    02:30,0%,50%
+    02:45,0%,0%
+
+    """
+
+  expected = """
+    Chance of 45m of unbroken sleep between 01:00 and 03:00, with quiet hours from 01:30 to 02:15
+
+    Routine calls             No handover  Fairest handover  First physician  Second physician  Average hold
+    as they come                    37/40             01:45                1                 1        12 min
+    in rounds every 15m             47/80             01:45                1                 1        21 min
+    in rounds every 30m            67/160             01:45                1                 1        27 min
+    in rounds at 01:30,02:15       67/160             01:45                1                 1        27 min
+
+    Fairest: hand over at 01:45, with routine calls as they come.
+    The worse-off physician's chance is 1.
+
+    Chance of 45m by handover time, with routine calls as they come
+
+    Handover  First physician  Second physician
+    01:45                   1                 1  <- fairest
+    02:15                9/10                 1
+
+    Chance of each longest rest, in whole quarter hours, with the handover at 01:45
+
+    Longest rest  First physician  or longer  Second physician  or longer
+    45m                         0          1               7/8          1
+    1h                          1          1               1/8        1/8
+
+    """
+
+  options = "--urgent 20 --routine 5 --settle 5 --limit 120 --goal 45 --briefing 5 --every 15"
+    + " --every 30 --rounds 01:30,02:15 --handovers 01:45,02:15 --quiet 01:30-02:15 --exact"
+  expect_report(options, forecast, expected)
+}
+
+test "a search counts only the plans with no round inside the quiet hours" with scenarios {
+  expected = """
+    Chance of 1h of unbroken sleep between 23:15 and 01:15, with quiet hours from 00:00 to 00:45
+
+    Routine calls             No handover  Fairest handover  First physician  Second physician  Average hold
+    as they come                   90.94%             00:15          100.00%           100.00%       4.4 min
+    in rounds at 23:45,00:45       75.06%             00:15          100.00%           100.00%      21.2 min
+    in rounds at 00:45             99.00%             00:15          100.00%           100.00%      52.9 min
+
+    Plans searched: 13
+    Best found for two physicians: in rounds at 23:45,00:45
+    Best found for one physician: in rounds at 00:45
+
+    Fairest: hand over at 00:15, with routine calls as they come.
+    The worse-off physician's chance is 100.00%.
+
+    Chance of 1h by handover time, with routine calls as they come
+
+    Handover  First physician  Second physician
+    00:00             100.00%           100.00%
+    00:15             100.00%           100.00%  <- fairest
+
+    Chance of each longest rest, in whole quarter hours, with the handover at 00:15
+
+    Longest rest  First physician  or longer  Second physician  or longer
+    1h                      0.00%    100.00%            10.00%    100.00%
+    1h15                    7.00%    100.00%             0.00%     90.00%
+    1h30                   39.00%     93.00%            25.20%     90.00%
+    1h45                   27.00%     54.00%            32.40%     64.80%
+    2h                     27.00%     27.00%            32.40%     32.40%
+
+    """
+
+  options = "--urgent 20 --routine 5 --settle 10 --limit 90 --goal 60 --handovers 00:00,00:15"
+    + " --search 2 --quiet 00:00-00:45"
+  expect_report(options, two_hours, expected)
+}
+
+test "the README's night can have four quiet hours" with scenarios {
+  set_time_limit(120s)
+  expected = """
+    Chance of 4h of unbroken sleep between 23:00 and 07:00, with quiet hours from 00:30 to 04:30
+
+    Routine calls       No handover  Fairest handover  First physician  Second physician  Average hold
+    as they come             54.74%             02:45           97.94%            98.00%      43.7 min
+    in rounds every 1h       61.22%             02:45           97.94%            98.00%      83.6 min
+
+    Fairest: hand over at 02:45, with routine calls in rounds every 1h.
+    The worse-off physician's chance is 97.94%.
+
+    Chance of 4h by handover time, with routine calls in rounds every 1h
+
+    Handover  First physician  Second physician
+    02:30              99.94%            96.04%
+    02:45              97.94%            98.00%  <- fairest
+    03:00              95.98%           100.00%
+
+    Chance of each longest rest, in whole quarter hours, with the handover at 02:45
+
+    Longest rest  First physician  or longer  Second physician  or longer
+    0m                     <0.01%    100.00%             0.00%    100.00%
+    15m                    <0.01%    >99.99%             0.00%    100.00%
+    30m                    <0.01%    >99.99%             0.00%    100.00%
+    45m                    <0.01%    >99.99%             0.00%    100.00%
+    1h                     <0.01%    >99.99%             0.00%    100.00%
+    1h15                   <0.01%    >99.99%             0.00%    100.00%
+    1h30                   <0.01%    >99.99%             0.00%    100.00%
+    1h45                   <0.01%    >99.99%             0.00%    100.00%
+    2h                     <0.01%    >99.99%             0.00%    100.00%
+    2h15                   <0.01%    >99.99%             0.00%    100.00%
+    2h30                   <0.01%    >99.99%             0.00%    100.00%
+    2h45                   <0.01%    >99.99%             0.00%    100.00%
+    3h                     <0.01%    >99.99%             0.00%    100.00%
+    3h15                   <0.01%    >99.99%             0.00%    100.00%
+    3h30                    0.04%    >99.99%             0.00%    100.00%
+    3h45                    2.02%     99.96%             2.00%    100.00%
+    4h                      1.99%     97.94%             1.96%     98.00%
+    4h15                    2.88%     95.95%             1.92%     96.04%
+    4h30                    2.80%     93.07%             1.88%     94.12%
+    4h45                    2.74%     90.27%             1.84%     92.24%
+    5h                      2.69%     87.53%             1.81%     90.39%
+    5h15                    3.40%     84.85%             1.77%     88.58%
+    5h30                    3.49%     81.45%            75.76%     86.81%
+    5h45                    3.20%     77.96%             0.33%     11.06%
+    6h                      5.82%     74.76%             2.85%     10.72%
+    6h15                    3.62%     68.94%             0.24%      7.87%
+    6h30                   42.75%     65.32%             0.31%      7.64%
+    6h45                    1.14%     22.57%             0.29%      7.33%
+    7h                      1.21%     21.43%             4.16%      7.04%
+    7h15                    1.21%     20.22%             0.14%      2.87%
+    7h30                    0.00%     19.00%             0.16%      2.73%
+    7h45                    0.00%     19.00%             0.15%      2.57%
+    8h                     19.00%     19.00%             2.41%      2.41%
+
+    """
+
+  options = "--urgent 30 --routine 5 --settle 15 --limit 360 --every 60"
+    + " --handovers 02:30,02:45,03:00 --quiet 00:30-04:30"
+  expect_report(options, example_night.utf8_lossy(), expected)
+}
+
+test "quiet hours can last until a whole day's end" with scenarios {
+  var forecast = "time,urgent,routine\n"
+  for offset in 0..96 {
+    time = "{at("08:00").plus_quarters(offset)}"
+    chances = match time {
+      "10:00" | "06:00" => "0%,50%"
+      "23:00" => "10%,0%"
+      "07:00" => "0%,25%"
+      else => "0%,0%"
+    }
+
+    forecast.add("{time},{chances}\n")
+  }
+
+  expected = """
+    Chance of 12h of unbroken sleep between 08:00 and 08:00, with quiet hours from 05:00 to 08:00
+
+    Routine calls       No handover  Fairest handover  First physician  Second physician  Average hold
+    as they come            100.00%             20:00          100.00%           100.00%      60.0 min
+    in rounds every 2h       95.00%             20:00          100.00%           100.00%     108.0 min
+
+    Fairest: hand over at 20:00, with routine calls as they come.
+    The worse-off physician's chance is 100.00%.
+
+    Chance of 12h by handover time, with routine calls as they come
+
+    Handover  First physician  Second physician
+    20:00             100.00%           100.00%  <- fairest
+
+    Chance of each longest rest, in whole quarter hours, with the handover at 20:00
+
+    Longest rest  First physician  or longer  Second physician  or longer
+    15h                     0.00%    100.00%            10.00%    100.00%
+    21h45                  50.00%    100.00%             0.00%     90.00%
+    24h                    50.00%     50.00%            90.00%     90.00%
+
+    """
+
+  options = "--urgent 20 --routine 5 --settle 10 --limit 480 --goal 720 --every 120"
+    + " --handovers 20:00 --quiet 05:00-08:00"
+  expect_report(options, forecast, expected)
+}
+
+test "times that clash with the quiet hours are refused, with no report" with scenarios {
+  with_tool(() => {
+    for options in [
+      "--rounds 23:30,00:15,00:45 --quiet 23:30-00:45",
+      "--search 2 --keep 00:30 --quiet 23:30-00:45",
+      "--quiet 00:45-23:30",
+    ] {
+      command = "- --urgent 20 --routine 5 --settle 10 --limit 120 {options}"
+      result = run_command(command, input: two_hours)
+      expect result.exit_code == 2 and result.stdout == "" and result.stderr.contains("--quiet")
     }
   })
 }
