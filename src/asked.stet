@@ -19,12 +19,27 @@ pub spec fn handling(options: Options) -> Handling {
 // This is none if there's no --quiet, or its times don't suit the night.
 pub spec fn quiet_hours(options: Options, night: Night) -> QuietHours? {
   span = try options.quiet
-
-  // FROM is less than a day after the night's start, and TO is up to a day after it.
-  from = (span.from.since_midnight - night.start.since_midnight).floor_mod(24 * 60)
-  to = (span.to.since_midnight - night.start.since_midnight - 1).floor_mod(24 * 60) + 1
+  from = minutes_until(span.from, night)
+  to = if span.to == night.start { 24 * 60 } else { minutes_until(span.to, night) }
   if from % 15 != 0 or to % 15 != 0 or not (from < to <= night.quarters.size * 15) { return none }
   QuietHours { from: from / 15, until: to / 15 }
+}
+
+// From the night's start until the clock first shows this time.
+spec fn minutes_until(time: Time, night: Night) -> Int {
+  (time.since_midnight - night.start.since_midnight).floor_mod(24 * 60)
+}
+
+pub proof fn offset_counts_quarters(time: Time, night: Night) {
+  claim if night.offset_of(time) is some(offset) {
+    minutes_until(time, night) == offset * 15
+  } else {
+    minutes_until(time, night) % 15 != 0 or minutes_until(time, night) > night.quarters.size * 15
+  }
+
+  prove if minutes_until(time, night) % 15 == 0 {
+    night.is_at(minutes_until(time, night) / 15, time)
+  }
 }
 
 pub spec fn quiet_suits(options: Options, night: Night) -> Bool {

@@ -131,7 +131,13 @@ pub fn Options.question(self, night: Night) -> Question {
     result.night == night and result.handling == asked.handling(self) and result.goal * 15 == @goal
   }
 
+  // There are quiet hours just if they were asked for, and they're at the times that were given.
   claim if succeeds { result.quiet == asked.quiet_hours(self, night) }
+  claim if succeeds and @quiet is some(span) {
+    result.quiet is some(hours)
+      and night.is_at(hours.from, span.from)
+      and night.is_at(hours.until, span.to)
+  }
 
   // The handovers are just those that were asked for, which by default is every quarter hour.
   claim if succeeds {
@@ -200,6 +206,8 @@ fn Options.quiet_hours(self, night: Night) -> QuietHours? {
   claim if succeeds { result == asked.quiet_hours(self, night) }
 
   span = try @quiet
+  proof asked.offset_counts_quarters(span.from, night)
+  proof asked.offset_counts_quarters(span.to, night)
   from = find_offset("--quiet", night, span.from)
 
   // A whole day ends at the time when it starts, and here that time means its end.
