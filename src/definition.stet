@@ -4,8 +4,9 @@ part harms
 
 import ./chance { Chance }
 import ./night { Forecast, Night }
+import ./quiet { QuietHours }
 import ./shift { Shift }
-import ./switchboard { Calls, Plan, keeps_limit, longest_wait }
+import ./switchboard { Calls, Plan, keeps_limit, keeps_quiet, longest_wait }
 
 // The fields mean what a `shift.State`'s do, but have no upper bounds.
 pub spec data Progress { held: Int, awake_for: Int, current: Int, longest: Int }

@@ -29,6 +29,27 @@ pub proof fn urgent_call_wakes(shift: Shift, offset: Int, before: Progress, call
     >= shift.handling.urgent + shift.handling.settle - 15
 }
 
+// Inside the quiet hours, nothing but an urgent call or the handover wakes a sleeping physician,
+// however many routine calls are waiting. Those all stay at the switchboard.
+pub proof fn quiet_hours_are_slept_through(
+  shift: Shift,
+  hours: QuietHours,
+  offset: Size,
+  before: Progress,
+  calls: Calls,
+) {
+  require keeps_quiet(shift.plan.routings, hours)
+  require hours.from < offset < hours.until <= shift.night.quarters.size
+  claim after_quarter(shift, offset, before, calls).held
+    == before.held + if calls.routine { 1 } else { 0 }
+  claim if before.awake_for == 0
+      and not calls.urgent
+      and shift.duty != :until(offset)
+      and shift.duty != :from(offset) {
+    after_quarter(shift, offset, before, calls).current == before.current + 1
+  }
+}
+
 // Between them, two physicians are given just the work that one would be, and their briefing.
 pub proof fn no_work_is_lost(whole: Shift, handover: Size, offset: Int, held: Int, calls: Calls) {
   require whole.duty == :all_night

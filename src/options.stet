@@ -6,7 +6,7 @@ import ./clock { Minutes, Time, duration, minutes_per_day, minutes_per_quarter }
 import ./night { Night }
 import ./quiet { QuietHours, fits_limit, is_inside, put_off }
 import ./shift { CallMinutes, Handling, Shift }
-import ./switchboard { Plan, keeps_limit }
+import ./switchboard { Plan, keeps_limit, keeps_quiet }
 
 // Gives the exact chance that on-call physicians get an unbroken stretch of sleep.
 // FILE is a CSV with the columns time, urgent and routine: a row for each quarter hour of the
@@ -115,6 +115,12 @@ pub data Question {
   where every named in plans { named.plan.routings.size == night.quarters.size },
     search is not some(wanted) or wanted.rules.quarters == night.quarters.size
 
+// Whether the quiet hours bind every plan that's compared, and any search.
+pub spec fn Question.keeps_quiet(self) -> Bool {
+  (@search is not some(wanted) or wanted.rules.quiet == @quiet)
+    and every named in @plans { keeps_quiet(named.plan.routings, @quiet) }
+}
+
 // The night as one physician would have it under this plan.
 pub fn Question.shift(self, plan: Plan) -> Shift {
   // The claims about the advice call this, so they wouldn't notice a slip in it.
@@ -163,6 +169,9 @@ pub fn Options.question(self, night: Night) -> Question {
   claim if succeeds {
     every named in result.plans { keeps_limit(named.plan.routings, @limit) }
   }
+
+  // Nor can one be put through inside the quiet hours.
+  claim if succeeds { result.keeps_quiet() }
 
   // There's a search just if one was asked for, and it has the rules that were given.
   claim if succeeds { asked.for_search(self, night, result.search) }
@@ -257,6 +266,8 @@ fn Schedule.plan(self, night: Night, limit: Minutes, quiet: QuietHours?) -> Plan
   claim if succeeds {
     result.limit == limit and result.routings == asked.routings(self, night, quiet)
   }
+
+  claim if succeeds { keeps_quiet(result.routings, quiet) }
 
   size = night.quarters.size
   var rounds = List<Size>()

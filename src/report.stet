@@ -8,6 +8,7 @@ import ./hold { Hold }
 import ./odds
 import ./options { NamedPlan, Question }
 import ./search { Findings }
+import ./switchboard { keeps_quiet }
 
 // How chances and average holds are written.
 pub type Style = percentage | fraction
@@ -29,6 +30,13 @@ fn Style.show_hold(self, average: Hold) -> Text {
 // Compares the plans, along with any search's winners, and then goes into detail on the fairest
 // one.
 pub fn write(asked: Question, style: Style) -> Text {
+  proved require asked.keeps_quiet()
+
+  // No plan that's compared, winner or not, puts a routine call through inside the quiet hours.
+  claim before advice.advise(compared) {
+    every named in compared.plans { keeps_quiet(named.plan.routings, asked.quiet) }
+  }
+
   // What's compared is what was asked for, with the winners of the search that was asked for.
   claim before advice.advise(compared) {
     if asked.search is some(wanted) {

@@ -12,7 +12,7 @@ import ./odds
 import ./options { InvalidOption, NamedPlan, Question, Search, Times }
 import ./ranking { Merit, could_win, is_named_for, is_searched, is_unbeaten, merit, ways_for_each }
 import ./shift { Shift }
-import ./switchboard { Calls, Plan }
+import ./switchboard { Calls, Plan, keeps_quiet }
 
 const most_plans = 20_000
 
@@ -20,8 +20,19 @@ pub data Findings { searched: Size, for_two: NamedPlan, for_one: NamedPlan }
 
 pub fn run(question: Question, search: Search) -> Findings {
   require search.rules.quarters == question.night.quarters.size
+
+  // Every plan that's searched keeps the quiet hours, even one that can't win.
+  claim before able_to_win(entered, _) {
+    every entrant in entered { keeps_quiet(entrant.plan.routings, search.rules.quiet) }
+  }
+
   claim if succeeds { ranking.wins_for_two(result.for_two, question, search) }
   claim if succeeds { ranking.wins_for_one(result.for_one, question, search) }
+  claim if succeeds {
+    keeps_quiet(result.for_two.plan.routings, search.rules.quiet)
+      and keeps_quiet(result.for_one.plan.routings, search.rules.quiet)
+  }
+
   claim if succeeds {
     result.searched == candidates.list(search.rules, most_plans).size
   }

@@ -42,6 +42,14 @@ pub spec fn keeps_limit(routings: [Routing], limit: Int) -> Bool {
   every offset in 0..routings.size { longest_wait(routings, offset) <= limit }
 }
 
+// Whether routine calls are held at every time inside the quiet hours.
+pub spec fn keeps_quiet(routings: [Routing], quiet: QuietHours?) -> Bool {
+  hours = quiet else return true
+  every offset, routing in routings {
+    if hours.from < offset < hours.until { routing == :hold }
+  }
+}
+
 // The minutes that a routine call waits, if it comes at the very start of this quarter hour.
 pub spec fn longest_wait(routings: [Routing], offset: Int) -> Int {
   if routings.get(offset) == :put_through { return 0 }
