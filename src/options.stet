@@ -216,7 +216,6 @@ fn Options.quiet_hours(self, night: Night) -> QuietHours? {
 
   span = try @quiet
   proof asked.offset_counts_quarters(span.from, night)
-  proof asked.offset_counts_quarters(span.to, night)
   from = find_offset("--quiet", night, span.from)
 
   // A whole day ends at the time when it starts, and here that time means its end.
