@@ -13,20 +13,20 @@ import ./switchboard { Plan, keeps_limit, keeps_quiet }
 // night, with the chance of each kind of call, such as 23:15,4%,10%. Use - for standard input.
 pub data Options {
   file: cli.FileOrDash,
-  urgent: CallMinutes,  // how long an urgent call takes
-  routine: CallMinutes,  // how long a routine call takes
-  settle: Minutes,  // how long it takes to fall asleep again
-  limit: Minutes,  // the longest that a routine call may wait
-  goal: QuarterHours = 240,  // the unbroken sleep to aim for
+  urgent: CallMinutes,        // how long an urgent call takes
+  routine: CallMinutes,       // how long a routine call takes
+  settle: Minutes,            // how long it takes to fall asleep again
+  limit: Minutes,             // the longest that a routine call may wait
+  goal: QuarterHours = 240,   // the unbroken sleep to aim for
   every: List<QuarterHours>,  // compare rounds this far apart (by default, the limit)
-  rounds: List<Times>,  // compare rounds at these times, such as 01:00,03:00,05:00
-  handovers: List<Times>,  // compare just these handover times (by default, all)
-  briefing: Minutes = 0,  // how long both physicians are up for the handover
-  quiet: Span?,  // put only urgent calls through between these times, such as 00:30-04:30
-  search: RoundCount?,  // find the best times for up to this many rounds
-  keep: List<Times>,  // search only plans that include these rounds
-  max_average: Minutes?,  // the longest average hold that a winner may have
-  exact: Bool,  // print each chance and hold as a fraction, with no rounding
+  rounds: List<Times>,        // compare rounds at these times, such as 01:00,03:00,05:00
+  handovers: List<Times>,     // compare just these handover times (by default, all)
+  briefing: Minutes = 0,      // how long both physicians are up for the handover
+  quiet: Span?,               // let only urgent calls through then, such as 00:30-04:30
+  search: RoundCount?,        // find the best times for up to this many rounds
+  keep: List<Times>,          // search only plans that include these rounds
+  max_average: Minutes?,      // the longest average hold that a winner may have
+  exact: Bool,                // print each chance and hold as a fraction, with no rounding
 }
   where search is not none or keep.is_empty(), "--keep only applies with --search",
     search is not none or max_average is none, "--max-average only applies with --search"
