@@ -28,6 +28,9 @@ expect_prompt_refusal 'too many' --limit 1440 --search 95 --max-average 0
 expect_prompt_refusal 'no plan' --limit 30 --search 46
 expect_prompt_refusal 'no plan' --limit 60 --search 23 --keep 23:45
 expect_prompt_refusal 'no plan of the 15390 searched' --limit 525 --search 3 --max-average 20
+expect_prompt_refusal 'too many' --limit 30 --search 50 --quiet 23:15-23:45
+expect_prompt_refusal 'no plan' --limit 30 --search 47 --quiet 23:15-23:45
+expect_prompt_refusal 'no plan' --limit 1440 --search 95 --quiet 00:00-00:00
 
 # With 49 quarter hours to choose from, there are 49 + 1,176 + 18,424 plans of up to three rounds.
 # One more quarter hour makes 20,875.
@@ -36,6 +39,10 @@ head -n 52 day.csv | "$PROGRAM" - $search 2>&1 | grep -q 'too many'
 head -n 51 day.csv > night.csv
 "$PROGRAM" night.csv $search --exact > searched
 grep -qx 'Plans searched: 19649' searched
+
+# A quarter hour that's inside the quiet hours doesn't count toward too many.
+head -n 52 day.csv | "$PROGRAM" - $search --quiet 03:00-03:30 > quiet
+grep -qx 'Plans searched: 19649' quiet
 
 # Each winner's row is the one that --rounds gives for its times.
 for physicians in 'two physicians' 'one physician'; do
