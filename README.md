@@ -2,7 +2,7 @@
 
 Gives the exact chance that an on-call physician gets an unbroken stretch of sleep. It compares
 ways to hold routine calls for set rounds, and times to hand over between two physicians, and finds
-the fairest. It can also search for the best round times.
+the fairest. It can also search for the best round times, and show what quiet hours are worth.
 
 ## Running it
 
@@ -24,9 +24,9 @@ The report begins:
     The worse-off physician's chance is 97.93%.
 
 "No handover" is the chance for one physician who takes the whole night. "Average hold" is how long
-a routine call is held, until its round or the night's end, with each quarter hour weighted by its
-routine chance. For the fairest plan, the report goes on with both physicians' chances at every
-handover time, and then their chances of each length of longest rest.
+a routine call is held before it's put through, with each quarter hour weighted by its routine
+chance. For the fairest plan, the report goes on with both physicians' chances at every handover
+time, and then their chances of each length of longest rest.
 
 The file is a CSV with a row for each quarter hour of the night, in order. A row gives the chance of
 an urgent call and of a routine call, each written like `0.06`, `6%` or `3/50`. Name the file `-` to
@@ -46,15 +46,42 @@ read standard input.
 | `--rounds TIMES` | Compare rounds at these times. Can be repeated. |
 | `--handovers TIMES` | Compare just these handover times, and not every quarter hour. |
 | `--briefing MINUTES` | How long both physicians are up for the handover. The default, 0, wakes neither. |
+| `--quiet FROM-TO` | Let only urgent calls through between these times, such as `00:30-04:30`. |
 | `--search COUNT` | Find the best times for up to this many rounds, from 1 to 95. |
 | `--keep TIMES` | Search only the plans that include these rounds. Can be repeated. |
 | `--max-average MINUTES` | The longest average hold that a winner of the search may have. |
 | `--exact` | Print each chance and average hold as a fraction, with no rounding. |
 
-With no `--every`, `--rounds` or `--search`, it compares rounds that are as far apart as the limit
-allows. The exit code is 1 for a mistake in the file, 2 for a wrong option, a search that's refused
-or a file that can't be read, and 3 if the output couldn't be written. If a pipe's reader goes away,
-it ends quietly with 141.
+With no `--every`, `--rounds`, `--search` or `--quiet`, it compares rounds that are as far apart as
+the limit allows. The exit code is 1 for a mistake in the file, 2 for a wrong option, a search
+that's refused or a file that can't be read, and 3 if the output couldn't be written. If a pipe's
+reader goes away, it ends quietly with 141.
+
+## Setting quiet hours
+
+    tmp/unbroken examples/ward.csv --urgent 30 --routine 5 --settle 15 --limit 360 \
+      --every 60 --quiet 00:30-04:30
+
+The report begins:
+
+    Chance of 4h of unbroken sleep between 23:00 and 07:00, with quiet hours from 00:30 to 04:30
+
+    Routine calls       No handover  Fairest handover  First physician  Second physician  Average hold
+    as they come             54.74%             02:45           97.94%            98.00%      43.7 min
+    in rounds every 1h       61.22%             02:45           97.94%            98.00%      83.6 min
+
+Both times fall on the night's quarter hours. FROM may be the night's start and TO its end, even on
+a whole day. A time is *inside* if it's after FROM and before TO, and no plan puts a routine call
+through then:
+
+- Under "as they come", a routine call that comes in at FROM or inside is held until TO.
+- An `--every` round inside is put off until TO, where several make one round.
+- `--search` tries, and counts, only plans with no round inside.
+- A `--rounds` or `--keep` time inside is refused.
+
+Urgent calls and the handover are as they would be without it. `--limit` still holds, so the command
+is refused if the quiet hours are longer than the limit, or if putting off a round would hold a call
+beyond it. Above, a call at 00:00 waits until 04:30, so the limit has to be at least 270.
 
 ## Finding the best round times
 
@@ -94,8 +121,9 @@ measured on four cores, and some runs took twice as long:
 | The example | `--limit 180 --goal 60 --search 4` | 13,279 | 25 s |
 | A whole day | `--limit 720 --goal 720 --search 2` | 1,223 | 42 s |
 | A whole day | `--limit 525 --goal 720 --search 3 --handovers 12:00` | 15,390 | 5 min |
+| A whole day | `--limit 1440 --goal 720 --search 95 --handovers 12:00 --quiet 01:45-22:15` | 16,383 | 7 min |
 
-The whole day is the one in test/largest.sh, with its handling times, and the last search used
+The whole day is the one in test/largest.sh, with its handling times, and the last two searches used
 110 MB. A handover time is skipped if urgent calls alone would make it worse than the best found so
 far. Fewer can be skipped when the goal is easy to meet, and then a whole day could take hours. Use
 `--handovers` to try fewer.
@@ -124,13 +152,17 @@ Proved, for every night and all options:
   the way.
 - The plans compared are just those that were asked for, or the default, "as they come" and any
   search's winners. Each has its rounds at the times that its name gives, through to the night's
-  last quarter hour.
+  last quarter hour, except that an `--every` round inside the quiet hours is put off until TO.
+  "As they come" holds a routine call just if it comes in at FROM or inside, and then until TO.
 - The handover times compared are just those in `--handovers`, or else every quarter hour that
-  leaves each physician some of the night. The goal and the other lengths of time are those given.
+  leaves each physician some of the night. The goal, the other lengths of time and the quiet hours
+  are those given.
 - Apart from a search's `no plan` and `too many`, options that were read are refused only if a time
-  doesn't suit the night, or a plan could hold a routine call beyond `--limit`. The default rounds
-  and handovers are never refused.
+  doesn't suit the night, a `--rounds` or `--keep` time is inside the quiet hours, or a plan could
+  hold a routine call beyond `--limit`. The default rounds and handovers are never refused.
 - Under every plan that's compared, no routine call is held beyond `--limit`.
+- Under every plan that's compared or searched, no routine call is put through inside the quiet
+  hours. Only an urgent call or the handover can wake a physician then.
 - An urgent call is put through in the quarter hour when it comes in, and wakes the physician on
   duty.
 - The switchboard loses no call, and each one's whole handling time goes to exactly one of the two
@@ -144,7 +176,8 @@ Proved, for every night and all options:
 - The "Fairest:" line is written from a plan and a time that were compared, and no other pair of
   them is better for the worse-off physician.
 - Each average hold is exact before it's rounded, and none exceeds `--limit`.
-- "Plans searched" counts each plan that keeps `--limit`, COUNT and `--keep` once, and no other.
+- "Plans searched" counts each plan that keeps `--limit`, COUNT, `--keep` and `--quiet` once, and no
+  other.
 - Each winner keeps those and `--max-average`. No plan that also keeps them is better by that
   winner's measure, or should have won a tie with it. Skipping handover times doesn't change that.
 - A winner is the very plan that `--rounds` makes of the times in its name, and its row is worked
@@ -168,8 +201,9 @@ or the refusal of a plan, with a separate model that plays out each possible nig
 Those nights are up to four and a half hours long, with up to eight calls in doubt and any number
 that are certain. A whole day is compared too, and a short night in which every call is in doubt.
 Searches are compared in the same way, on nights of up to nine quarter hours, where the model tries
-every set of rounds.
+every set of rounds. Both are compared with and without quiet hours.
 
 Without a search, the example takes under a tenth of a second. Longer nights, limits and decimals
 take longer. The slowest such input tried, a whole day with a day-long limit and chances of 17
-digits, took about half a minute and 180 MB.
+digits, took about half a minute and 180 MB. Another, with 18 digits, took 520 MB, with quiet hours
+or without.

@@ -426,6 +426,15 @@ test "the README's search prints what it shows" with scenarios {
   })
 }
 
+test "the README's quiet hours print what it shows" with scenarios {
+  set_time_limit(120s)
+  options = "--urgent 30 --routine 5 --settle 15 --limit 360 --every 60 --quiet 00:30-04:30"
+  with_tool(() => {
+    report = run_command("- {options}", input: example_night.utf8_lossy()).stdout
+    for line in report.lines()[..5] { expect readme.contains("{line}\n") }
+  })
+}
+
 fn expect_report(options: Str, forecast: Str, expected: Str) {
   with_tool(() => {
     expect run_command("- {options}", input: forecast) == CommandResult { stdout: expected }
