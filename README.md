@@ -150,23 +150,27 @@ Proved, for every night and all options:
 
 - The report is worked out from the night and the options that were read, with nothing changed on
   the way.
-- The plans compared are just those that were asked for, or the default, "as they come" and any
-  search's winners. Each has its rounds at the times that its name gives, through to the night's
-  last quarter hour, except that an `--every` round inside the quiet hours is put off until TO.
-  "As they come" holds a routine call just if it comes in at FROM or inside, and then until TO.
+- The plans compared are "as they come", those that were asked for (or the default rounds) and any
+  search's winners, and no others.
+- Each plan has its rounds at the times that its name gives, except that an `--every` round inside
+  the quiet hours is put off until they end.
+- "As they come" holds a routine call only if it comes in at the start of the quiet hours or inside
+  them, and then holds it until they end.
 - The handover times compared are just those in `--handovers`, or else every quarter hour that
   leaves each physician some of the night. The goal, the other lengths of time and the quiet hours
   are those given.
 - Apart from a search's `no plan` and `too many`, options that were read are refused only if a time
   doesn't suit the night, a `--rounds` or `--keep` time is inside the quiet hours, or a plan could
   hold a routine call beyond `--limit`. The default rounds and handovers are never refused.
-- Under every plan that's compared, no routine call is held beyond `--limit`.
+- Under every plan that's compared, each routine call is put through within `--limit`. A physician
+  who is busy may start it later.
 - Under every plan that's compared or searched, no routine call is put through inside the quiet
-  hours. Only an urgent call or the handover can wake a physician then.
+  hours. Only an urgent call or the handover can wake a physician then, but a routine call that was
+  put through at their start or earlier can still keep one up.
 - An urgent call is put through in the quarter hour when it comes in, and wakes the physician on
   duty.
-- The switchboard loses no call, and each one's whole handling time goes to exactly one of the two
-  physicians. A call that's still held when the night ends costs neither of them anything.
+- No call is lost. Either its whole handling time goes to exactly one of the two physicians, or it's
+  still held when the night ends, and costs neither of them anything.
 - The work that a physician finishes and their longest rest never add up to more than the night.
 - Each chance is what you'd get by trying every way that the night can go, by the rules in
   src/definition.stet.
@@ -178,10 +182,9 @@ Proved, for every night and all options:
 - Each average hold is exact before it's rounded, and none exceeds `--limit`.
 - "Plans searched" counts each plan that keeps `--limit`, COUNT, `--keep` and `--quiet` once, and no
   other.
-- Each winner keeps those and `--max-average`. No plan that also keeps them is better by that
+- Each winner is one of those plans, and keeps `--max-average`. No other such plan is better by that
   winner's measure, or should have won a tie with it. Skipping handover times doesn't change that.
-- A winner is the very plan that `--rounds` makes of the times in its name, and its row is worked
-  out as any other's is.
+- A winner's figures are just what `--rounds` gives for the same times.
 
 Only tested:
 
