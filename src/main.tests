@@ -942,3 +942,15 @@ test "times that clash with the quiet hours are refused, with no report" with sc
     }
   })
 }
+
+test "rows with the same two chances go to the shorter hold" with scenarios {
+  set_time_limit(120s)
+  options = "- --urgent 30 --routine 5 --settle 15 --limit 180 --goal 300 --search 3"
+    + " --max-average 70 --rounds 01:00,04:00"
+  with_tool(() => {
+    expect run_command(options, input: example_night.utf8_lossy()).stdout
+        .lines()
+        .first_where(line => line.starts_with("Fairest:"))
+      == "Fairest: hand over at 02:30, with routine calls in rounds at 01:00,04:00,05:45."
+  })
+}
