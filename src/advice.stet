@@ -1,7 +1,7 @@
 // Chooses the plan and the handover time that the scheduler is told to use.
 part proofs/advice
 
-import ./definition { ways_for_worse_off, ways_in_all }
+import ./definition { minutes_held, ways_for_better_off, ways_for_worse_off, ways_in_all }
 import ./handover { Comparison, Split }
 import ./options { NamedPlan, Question }
 import ./shift { Shift }
@@ -34,9 +34,50 @@ pub spec fn is_fairest(question: Question, chosen: NamedPlan, split: Split) -> B
   }
 }
 
+// What a row of the report is judged by, at its own fairest handover, counted by the definition.
+pub spec data Standing { worse_off: Int, better_off: Int, minutes_held: Int }
+
+pub spec fn standings(question: Question, comparisons: [Comparison]) -> [Standing] {
+  range_list(0, min(question.plans.size, comparisons.size)).map(row => {
+    plan = question.plans[row].plan
+    time = comparisons[row].fairest.handover
+    Standing {
+      worse_off: ways_for_worse_off(question.shift(plan), time, question.goal),
+      better_off: ways_for_better_off(question.shift(plan), time, question.goal),
+      minutes_held: minutes_held(question.night, plan),
+    }
+  })
+}
+
+spec fn Standing.outranks(self, other: Standing) -> Bool {
+  if @worse_off != other.worse_off { return @worse_off > other.worse_off }
+  if @better_off != other.better_off { return @better_off > other.better_off }
+  @minutes_held < other.minutes_held
+}
+
+// Whether no row outranks this one, and it outranks all that come before it.
+pub spec fn ranks_first(rows: [Standing], best: Size) -> Bool {
+  best < rows.size and every position, row in rows {
+    if position < best { rows[best].outranks(row) } else { not row.outranks(rows[best]) }
+  }
+}
+
+// Whether every row that holds calls for less than this one is worse for one of the physicians.
+pub spec fn hold_buys_something(rows: [Standing], best: Size) -> Bool {
+  best < rows.size and every row in rows {
+    if row.minutes_held < rows[best].minutes_held {
+      row.worse_off < rows[best].worse_off or row.better_off < rows[best].better_off
+    }
+  }
+}
+
 pub fn advise(question: Question) -> Advice {
   claim compares_every_plan(question, result.comparisons) and result.best < question.plans.size
   claim is_fairest(question, question.plans[result.best], result.comparisons[result.best].fairest)
+  claim ranks_first(standings(question, result.comparisons), result.best)
+
+  // No caller is kept waiting for nothing.
+  claim hold_buys_something(standings(question, result.comparisons), result.best)
 
   comparisons = question.plans.map(named => {
     handover.compare(question.shift(named.plan), question.handovers, question.goal)

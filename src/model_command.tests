@@ -182,8 +182,9 @@ fn Request.round_inside(self, option: Str, offsets: [Int]) -> Text? {
   "{option}: {@time(inside)} is inside the hours given by --quiet"
 }
 
-// One handover under one plan, which is given by its position.
-data Choice { plan: Int, handover: Int, first: Odds, second: Odds }
+// One handover under one plan, which is given by its position. `held` is the plan's minutes of
+// hold.
+data Choice { plan: Int, held: Int, handover: Int, first: Odds, second: Odds }
 
 fn Request.choices(self, plans: [Plan]) -> List<Choice> {
   var choices = List<Choice>()
@@ -192,6 +193,7 @@ fn Request.choices(self, plans: [Plan]) -> List<Choice> {
       if @handovers.is_empty() or @handovers.any(offsets => offsets.has(handover)) {
         choices.push(Choice {
           plan: position,
+          held: plan.hold().0,
           handover,
           first: plan.ward.odds(:first(handover)),
           second: plan.ward.odds(:second(handover)),
@@ -208,7 +210,14 @@ fn Request.fairest(self, choices: [Choice]) -> Choice {
   choices.min_by(choice => {
     (first, second) = (choice.first.at_least(@goal), choice.second.at_least(@goal))
     unevenness = (@size() - 2 * choice.handover).abs()
-    (-min(first, second), -max(first, second), choice.plan, unevenness, choice.handover)
+    (
+      -min(first, second),
+      -max(first, second),
+      choice.held,
+      choice.plan,
+      unevenness,
+      choice.handover,
+    )
   }) else panic("every night has a handover")
 }
 
