@@ -13,7 +13,8 @@
 4. Every chance is exact: it's what you'd get by listing every night that could happen.
 5. Each physician's longest-rest chances total exactly one.
 6. The chosen handover gives the worse-off physician the best chance among the times compared, and
-   the "Fairest:" line gives the best among all the plans and times compared.
+   the "Fairest:" line gives the best among all the plans and times compared. No row with the same
+   two chances has a shorter hold.
 7. Every plan and handover time that's asked for is compared, or else the command is refused.
 8. No plan that could have won a search is better than a winner, by that winner's measure. The
    search never settles for a good guess.
@@ -51,8 +52,8 @@
   A search's winners come last, the one for two physicians first. Each is named as `--rounds` would
   name it, with its times in the night's order, and is left out if a row already has that name. The
   same times in another order are another name.
-- Plans are ranked by the same two chances, and a tie goes to the first in the report. So routine
-  calls are only held for rounds if that helps someone.
+- Rows are ranked by the same two chances, whichever physician has which. A tie goes to the shorter
+  exact average hold, and then to the first in the report.
 - The average hold is how long a routine call in each quarter hour would be held, until its round,
   the end of the quiet hours or the night's end, weighted by the routine chances. It's zero if no
   routine call is possible. It's printed with one decimal, and halves round up.

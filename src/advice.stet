@@ -1,8 +1,9 @@
 // Chooses the plan and the handover time that the scheduler is told to use.
 part proofs/advice
 
-import ./definition { minutes_held, ways_for_better_off, ways_for_worse_off, ways_in_all }
+import ./definition { minutes_held, ways_for_worse_off, ways_in_all }
 import ./handover { Comparison, Split }
+import ./hold { Hold }
 import ./options { NamedPlan, Question }
 import ./shift { Shift }
 
@@ -34,18 +35,15 @@ pub spec fn is_fairest(question: Question, chosen: NamedPlan, split: Split) -> B
   }
 }
 
-// What a row of the report is judged by, at its own fairest handover, counted by the definition.
+// What a row of the report is judged by, at its own fairest handover. All of a night's chances are
+// out of the same number, so these only count their ways.
 pub spec data Standing { worse_off: Int, better_off: Int, minutes_held: Int }
 
 pub spec fn standings(question: Question, comparisons: [Comparison]) -> [Standing] {
-  range_list(0, min(question.plans.size, comparisons.size)).map(row => {
-    plan = question.plans[row].plan
-    time = comparisons[row].fairest.handover
-    Standing {
-      worse_off: ways_for_worse_off(question.shift(plan), time, question.goal),
-      better_off: ways_for_better_off(question.shift(plan), time, question.goal),
-      minutes_held: minutes_held(question.night, plan),
-    }
+  range_list(0, min(question.plans.size, comparisons.size)).map(row => Standing {
+    worse_off: comparisons[row].fairest.fewer_ways(),
+    better_off: comparisons[row].fairest.more_ways(),
+    minutes_held: minutes_held(question.night, question.plans[row].plan),
   })
 }
 
@@ -83,7 +81,36 @@ pub fn advise(question: Question) -> Advice {
     handover.compare(question.shift(named.plan), question.handovers, question.goal)
   })
 
-  best = handover.find_fairest(comparisons.map(comparison => comparison.fairest))
+  rows = List.filled_by(comparisons.size, position => Row {
+    split: comparisons[position].fairest,
+    hold: hold.under(question.plans[position].plan, question.night),
+  })
+
+  proof rows_have_their_standings(question, comparisons, rows)
+  best = find_best(rows)
   proof fairest_of_the_fairest(question, comparisons, best)
   Advice { comparisons, best }
+}
+
+// A plan's chances at its fairest handover, and how long it holds calls.
+data Row { split: Split, hold: Hold }
+
+fn Row.beats(self, other: Row) -> Bool {
+  claim if @split.counts_like(other.split) { result == @standing().outranks(other.standing()) }
+
+  if @split.is_fairer_than(other.split) { return true }
+  not other.split.is_fairer_than(@split) and @hold.is_shorter_than(other.hold)
+}
+
+fn find_best(rows: [Row]) -> Size {
+  require not rows.is_empty()
+  proved require are_comparable(rows)
+  claim ranks_first(rows.map(row => row.standing()), result)
+
+  var best = 0
+  for position, row in rows {
+    if row.beats(rows[best]) { best = position }
+  }
+
+  best
 }

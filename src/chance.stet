@@ -40,6 +40,10 @@ pub fn Chance.ways_that(self, happens: Bool) -> Nat {
 // Returns -1, 0 or 1, as this chance is less than, equal to or greater than the other.
 pub fn Chance.compare(self, other: Chance) -> Int {
   claim (result <= 0) == @is_at_most(other) and (result >= 0) == other.is_at_most(self)
+  claim if @out_of.value() == other.out_of.value() {
+    (result <= 0) == (@ways.value() <= other.ways.value())
+      and (result >= 0) == (@ways.value() >= other.ways.value())
+  }
 
   @ways.mul(other.out_of).compare(other.ways.mul(@out_of))
 }

@@ -13,19 +13,39 @@ pub spec fn Split.is_exact_for(self, whole: Shift, goal: Int) -> Bool {
     and is_exact(@second, Shift { ..whole, duty: :from(@handover) }, goal)
 }
 
+// Whether all four chances are out of the same number, as they are for any one night.
+pub spec fn Split.counts_like(self, other: Split) -> Bool {
+  @first.out_of.value()
+    == @second.out_of.value()
+    == other.first.out_of.value()
+    == other.second.out_of.value()
+}
+
+pub spec fn Split.fewer_ways(self) -> Int { min(@first.ways.value(), @second.ways.value()) }
+pub spec fn Split.more_ways(self) -> Int { max(@first.ways.value(), @second.ways.value()) }
+
 pub fn Split.worse_off(self) -> Chance {
   claim result == @first or result == @second
   claim result.is_at_most(@first) and result.is_at_most(@second)
+  claim if @counts_like(self) { result.ways.value() == @fewer_ways() }
 
   if @first.compare(@second) <= 0 { @first } else { @second }
 }
 
 fn Split.better_off(self) -> Chance {
+  claim result == @first or result == @second
+  claim if @counts_like(self) { result.ways.value() == @more_ways() }
+
   if @first.compare(@second) <= 0 { @second } else { @first }
 }
 
-fn Split.is_fairer_than(self, other: Split) -> Bool {
+pub fn Split.is_fairer_than(self, other: Split) -> Bool {
   claim if result { @is_as_fair_as(other) } else { other.is_as_fair_as(self) }
+  claim if @counts_like(other) {
+    result
+      == (@fewer_ways() > other.fewer_ways()
+        or (@fewer_ways() == other.fewer_ways() and @more_ways() > other.more_ways()))
+  }
 
   order = @worse_off().compare(other.worse_off())
   order > 0 or (order == 0 and @better_off().compare(other.better_off()) > 0)

@@ -68,6 +68,9 @@ pub fn Hold.is_at_most(self, average: Minutes) -> Bool {
   @minutes.compare(@calls.mul(Nat.from_u64(u64(average)))) <= 0
 }
 
+// The other has to be for the same night.
+pub fn Hold.is_shorter_than(self, other: Hold) -> Bool { @minutes.compare(other.minutes) < 0 }
+
 // Where no routine call is possible, no minutes are held, and the average is zero.
 fn Hold.divisor(self) -> Nat {
   if @calls.is_zero() { Nat.from_u64(1) } else { @calls }

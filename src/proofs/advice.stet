@@ -1,9 +1,38 @@
 // Why the fairest of each plan's fairest handovers is the fairest of all.
 part of advice
 
+spec fn Row.standing(self) -> Standing {
+  Standing {
+    worse_off: @split.fewer_ways(),
+    better_off: @split.more_ways(),
+    minutes_held: @hold.minutes.value(),
+  }
+}
+
+spec fn are_comparable(rows: [Row]) -> Bool {
+  every one in rows {
+    every other in rows { one.split.counts_like(other.split) }
+  }
+}
+
+proof fn rows_have_their_standings(question: Question, comparisons: [Comparison], rows: [Row]) {
+  require compares_every_plan(question, comparisons) and rows.size == comparisons.size
+  require every position, row in rows {
+    row.split == comparisons[position].fairest
+      and row.hold.is_exact_for(question.night, question.plans[position].plan)
+  }
+
+  claim are_comparable(rows)
+  claim rows.map(row => row.standing()) == standings(question, comparisons)
+
+  prove every position, row in rows {
+    row.split.is_exact_for(question.shift(question.plans[position].plan), question.goal)
+  }
+}
+
 proof fn fairest_of_the_fairest(question: Question, comparisons: [Comparison], best: Size) {
   require compares_every_plan(question, comparisons) and best < comparisons.size
-  require every other in comparisons { comparisons[best].fairest.is_as_fair_as(other.fairest) }
+  require ranks_first(standings(question, comparisons), best)
   claim is_fairest(question, question.plans[best], comparisons[best].fairest)
 
   whole = question.shift(question.plans[best].plan)
@@ -15,51 +44,25 @@ proof fn fairest_of_the_fairest(question: Question, comparisons: [Comparison], b
         <= ways_for_worse_off(whole, chosen.handover, question.goal)
     }
   } by {
-    beats_every_handover(
-      chosen,
-      whole,
-      comparisons[position],
-      question.shift(other.plan),
-      question.handovers,
-      question.goal,
-    )
+    rival = question.shift(other.plan)
+    fairest_has_most_ways(comparisons[position], rival, question.handovers, question.goal)
+    prove standings(question, comparisons)[position].worse_off
+      <= standings(question, comparisons)[best].worse_off
   }
 }
 
-proof fn beats_every_handover(
-  chosen: Split,
-  whole: Shift,
-  rival: Comparison,
-  other: Shift,
-  handovers: [Size],
-  goal: Int,
-) {
-  require whole.night == other.night and chosen.is_exact_for(whole, goal)
-  require rival.is_right_for(other, handovers, goal) and chosen.is_as_fair_as(rival.fairest)
+proof fn fairest_has_most_ways(comparison: Comparison, whole: Shift, handovers: [Size], goal: Int) {
+  require comparison.is_right_for(whole, handovers, goal)
   claim every position, time in handovers {
-    ways_for_worse_off(other, time, goal) <= ways_for_worse_off(whole, chosen.handover, goal)
+    ways_for_worse_off(whole, time, goal)
+      <= ways_for_worse_off(whole, comparison.fairest.handover, goal)
   } by {
-    fairer_has_more_ways(chosen, whole, rival.fairest, other, goal)
-    fairer_has_more_ways(rival.fairest, other, rival.splits[position], other, goal)
+    fairness_in_ways(comparison.fairest, comparison.splits[position])
   }
 }
 
 // All of a night's chances are out of the same number, so the greater one has more ways.
-proof fn fairer_has_more_ways(fairer: Split, whole: Shift, split: Split, other: Shift, goal: Int) {
-  require whole.night == other.night and fairer.is_as_fair_as(split)
-  require fairer.is_exact_for(whole, goal) and split.is_exact_for(other, goal)
-  claim ways_for_worse_off(other, split.handover, goal)
-    <= ways_for_worse_off(whole, fairer.handover, goal)
-
-  fairness_in_ways(fairer, split)
-}
-
 proof fn fairness_in_ways(fairer: Split, other: Split) {
-  require fairer.is_as_fair_as(other)
-  require fairer.first.out_of.value()
-    == fairer.second.out_of.value()
-    == other.first.out_of.value()
-    == other.second.out_of.value()
-  claim min(other.first.ways.value(), other.second.ways.value())
-    <= min(fairer.first.ways.value(), fairer.second.ways.value())
+  require fairer.is_as_fair_as(other) and fairer.counts_like(other)
+  claim other.fewer_ways() <= fairer.fewer_ways()
 }
