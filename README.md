@@ -183,7 +183,8 @@ Proved, for every night and all options:
 - "Plans searched" counts each plan that keeps `--limit`, COUNT, `--keep` and `--quiet` once, and no
   other.
 - Each winner is one of those plans, and keeps `--max-average`. No other such plan is better by that
-  winner's measure, or should have won a tie with it. Skipping handover times doesn't change that.
+  winner's measure, or should have won a tie with it. Skipping plans at a handover doesn't change
+  that.
 - A winner's figures are just what `--rounds` gives for the same times.
 
 Only tested:

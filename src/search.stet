@@ -44,12 +44,16 @@ pub fn run(question: Question, search: Search) -> Findings {
   weights = hold.weights(question.night)
   searched = parallel.map(all_rounds, rounds => enter(search.rules, weights, rounds))
   prove every entrant in searched { entrant.is_right_for(question, search) }
-  entrants = able_to_win(searched, search.max_average)
-  prove are_entrants(entrants, question, search)
+  entrants = in_tie_order(able_to_win(searched, search.max_average))
+  proof listed_are_entrants(all_rounds, searched, entrants, question, search)
+
+  (for_two, for_one) = (best_for_two(question, entrants), best_with(question, entrants, :alone))
+  proof best_for_two_wins(for_two, entrants, question, search)
+  proof best_alone_wins(for_one, entrants, question, search)
   Findings {
     searched: searched.size,
-    for_two: best_for_two(question, entrants).entrant.named(question),
-    for_one: best_with(question, entrants, :alone).entrant.named(question),
+    for_two: for_two.entrant.named(question),
+    for_one: for_one.entrant.named(question),
   }
 }
 
@@ -115,6 +119,22 @@ fn able_to_win(searched: [Entrant], max_average: Minutes?) -> List<Entrant> {
   entrants
 }
 
+fn in_tie_order(take entrants: List<Entrant>) -> List<Entrant> {
+  claim every entrant in result { (old entrants).has(entrant) }
+  claim every entrant in old entrants { result.has(entrant) }
+
+  entrants.sort_with((one, other) => one.wins_tie_with(other))
+  entrants
+}
+
+fn Entrant.wins_tie_with(self, other: Entrant) -> Bool {
+  by_hold = @hold.minutes.compare(other.hold.minutes)
+  if by_hold != 0 { return by_hold < 0 }
+
+  (mine, theirs) = (@rounds, other.rounds)
+  if mine.size != theirs.size { mine.size < theirs.size } else { mine < theirs }
+}
+
 fn Entrant.named(self, question: Question) -> NamedPlan {
   claim result.plan == @plan
   claim every search: Search {
@@ -161,27 +181,18 @@ fn Rest.compare(self, other: Rest) -> Int {
 
 data Score { entrant: Entrant, rest: Rest }
 
-fn Score.beats(self, other: Score) -> Bool {
-  claim result == @merit().outranks(other.merit())
+// Whether this entrant would win, if it gave the physicians this rest.
+fn Score.loses_to(self, entrant: Entrant, rest: Rest) -> Bool {
+  claim result == Score { entrant, rest }.merit().outranks(@merit())
 
-  by_rest = @rest.compare(other.rest)
-  if by_rest != 0 { return by_rest > 0 }
-
-  by_hold = @entrant.hold.minutes.compare(other.entrant.hold.minutes)
-  if by_hold != 0 { return by_hold < 0 }
-
-  (mine, theirs) = (@entrant.rounds, other.entrant.rounds)
-  if mine.size != theirs.size { mine.size < theirs.size } else { mine < theirs }
+  by_rest = rest.compare(@rest)
+  if by_rest != 0 { by_rest > 0 } else { entrant.wins_tie_with(@entrant) }
 }
 
 fn best_with(question: Question, entrants: [Entrant], staffing: Staffing) -> Score {
   require not entrants.is_empty()
-  claim every search: Search {
-    if are_entrants(entrants, question, search) {
-      result.is_right_for(question, search, staffing)
-        and is_unbeaten(result.merit(), question, search, staffing)
-    }
-  }
+  claim result.is_earned(question, entrants, staffing)
+  claim result.holds_off(question, entrants, staffing)
 
   rests = parallel.map(entrants, entrant => rest_with(question, entrant.plan, staffing))
   scores = List.filled_by(entrants.size, at => Score { entrant: entrants[at], rest: rests[at] })
@@ -192,19 +203,11 @@ fn best_with(question: Question, entrants: [Entrant], staffing: Staffing) -> Sco
       not earlier.merit().outranks(scores[best].merit())
     }
 
-    if score.beats(scores[best]) { best = position }
+    if scores[best].loses_to(score.entrant, score.rest) { best = position }
   }
 
-  prove every search: Search {
-    if are_entrants(entrants, question, search) {
-      is_unbeaten(scores[best].merit(), question, search, staffing)
-    }
-  } by {
-    prove every position, entrant in entrants {
-      scores[position].merit() == merit(question, entrant.rounds, entrant.plan, staffing)
-    }
-
-    best_of_all_is_unbeaten(scores[best].merit(), entrants, question, search, staffing)
+  prove every position, entrant in entrants {
+    scores[position].merit() == entrant.merit_with(question, staffing)
   }
 
   scores[best]
@@ -213,7 +216,6 @@ fn best_with(question: Question, entrants: [Entrant], staffing: Staffing) -> Sco
 // The rest that urgent calls alone would leave with this handover, which no plan can improve on.
 data Ceiling { handover: Size, rest: Rest }
 
-// The most promising comes first.
 fn find_ceilings(question: Question) -> List<Ceiling> {
   claim every ceiling in result {
     question.handovers.has(ceiling.handover) and ceiling.holds_for(question)
@@ -224,7 +226,7 @@ fn find_ceilings(question: Question) -> List<Ceiling> {
   }
 
   undisturbed = Plan.holding_all_night(question.night.quarters.size)
-  var ceilings = parallel.map(question.handovers, handover => Ceiling {
+  ceilings = parallel.map(question.handovers, handover => Ceiling {
     handover,
     rest: rest_with(question, undisturbed, :handover(handover)),
   })
@@ -233,40 +235,81 @@ fn find_ceilings(question: Question) -> List<Ceiling> {
     holding_all_night_is_best(question, undisturbed, ceiling.handover)
   }
 
-  ceilings.sort_with((one, other) => one.rest.compare(other.rest) > 0)
   ceilings
 }
 
-// A plan's best score is at its fairest handover, so the best score of all is the winner's. Most
-// handovers have a ceiling below that score, and then there's no need to try the plans with them.
+// Some of the entrants, by their positions, to be scored side by side with one handover.
+data Batch { ceiling: Ceiling, from: Size, until: Size } where from < until
+
+const first_batch_size = 16
+
+// The highest ceiling comes first, and where ceilings tie, the first entrants do. Batches double in
+// size, so that an early winner is found soon, and a long search seldom leaves a core waiting.
+fn batches_by_promise(ceilings: [Ceiling], entrant_count: Size) -> List<Batch> {
+  claim every batch in result { ceilings.has(batch.ceiling) and batch.until <= entrant_count }
+  claim every ceiling in ceilings { cover(result, ceiling.handover, entrant_count) }
+
+  var batches = List<Batch>(), from = 0
+  while from < entrant_count {
+    invariant every batch in batches {
+      ceilings.has(batch.ceiling) and batch.until <= entrant_count
+    }
+
+    invariant every ceiling in ceilings { cover(batches, ceiling.handover, from) }
+
+    until = min(2 * from + first_batch_size, entrant_count)
+    batches.append(ceilings.map(ceiling => Batch { ceiling, from, until }))
+    from = until
+  }
+
+  batches.sort_with((one, other) => one.ceiling.rest.compare(other.ceiling.rest) > 0)
+  batches
+}
+
+// A plan's best score is at its fairest handover, so the best score of all is the winner's. A plan
+// needn't be scored with a handover if it would lose even at that handover's ceiling. That spares
+// the most work when the entrants are in the order in which they'd win a tie.
 fn best_for_two(question: Question, entrants: [Entrant]) -> Score {
-  claim every search: Search {
-    if are_entrants(entrants, question, search) {
-      result.is_achieved(question, search) and every other in question.handovers {
-        is_unbeaten(result.merit(), question, search, :handover(other))
-      }
+  proved require suit_night(entrants, question)
+  claim result.is_achieved(question, entrants)
+  claim every other in question.handovers { result.holds_off(question, entrants, :handover(other)) }
+
+  batches = batches_by_promise(find_ceilings(question), entrants.size)
+  first = batches[0]
+  var best =
+    best_with(question, entrants[first.from..first.until], :handover(first.ceiling.handover))
+  for position in 1..batches.size {
+    invariant best.is_achieved(question, entrants)
+    invariant every done in batches[..position] { best.holds_off_batch(question, entrants, done) }
+
+    spec before = best
+    best = best.after_batch(question, entrants, batches[position])
+    prove every done in batches[..position] { best.holds_off_batch(question, entrants, done) } by {
+      better_holds_off(best, before, question, entrants, done)
     }
   }
 
-  ceilings = find_ceilings(question)
-  var best = best_with(question, entrants, :handover(ceilings[0].handover))
-  for position in 1..ceilings.size {
-    invariant every search: Search {
-      if are_entrants(entrants, question, search) {
-        best.is_achieved(question, search) and every tried in ceilings[..position] {
-          is_unbeaten(best.merit(), question, search, :handover(tried.handover))
-        }
-      }
-    }
-
-    // A ceiling that only ties may still hide a plan with a shorter hold.
-    if ceilings[position].rest.compare(best.rest) < 0 { continue }
-
-    rival = best_with(question, entrants, :handover(ceilings[position].handover))
-    proof better_is_unbeaten(rival.merit(), best.merit(), question)
-    proof better_is_unbeaten(best.merit(), rival.merit(), question)
-    if rival.beats(best) { best = rival }
+  prove every other in question.handovers {
+    best.holds_off(question, entrants, :handover(other))
+  } by {
+    batches_cover(best, question, entrants, batches, other)
   }
 
   best
+}
+
+fn Score.after_batch(take self, question: Question, entrants: [Entrant], batch: Batch) -> Score {
+  proved require suit_night(entrants, question) and @is_achieved(question, entrants)
+  proved require batch.until <= entrants.size
+    and batch.ceiling.holds_for(question)
+    and question.handovers.has(batch.ceiling.handover)
+  claim result.is_achieved(question, entrants) and not @merit().outranks(result.merit())
+  claim result.holds_off_batch(question, entrants, batch)
+
+  Batch { ceiling, from, until } = batch
+  hopeful = entrants[from..until].filter(entrant => @loses_to(entrant, ceiling.rest))
+  if hopeful.is_empty() { return self }
+
+  rival = best_with(question, hopeful, :handover(ceiling.handover))
+  if @loses_to(rival.entrant, rival.rest) { rival } else { self }
 }

@@ -1,4 +1,4 @@
-// Why the best of the entrants' scores is the winner's, even though some handovers are skipped.
+// Why the best of the entrants' scores is the winner's, even though some are never worked out.
 part of search
 
 spec fn Entrant.is_right_for(self, question: Question, search: Search) -> Bool {
@@ -21,6 +21,43 @@ spec fn are_entrants(entrants: [Entrant], question: Question, search: Search) ->
     }
 }
 
+proof fn listed_are_entrants(
+  all_rounds: [List<Size>],
+  searched: [Entrant],
+  entrants: [Entrant],
+  question: Question,
+  search: Search,
+) {
+  require search.rules.quarters == question.night.quarters.size
+  require every rounds: List<Size> {
+    if search.rules.allow(rounds) { all_rounds.has(rounds) }
+  }
+
+  require searched.size == all_rounds.size and every position, entrant in searched {
+    entrant.rounds == all_rounds[position] and entrant.is_right_for(question, search)
+  }
+
+  require every entrant in entrants { searched.has(entrant) }
+  require every entrant in searched {
+    entrants.has(entrant)
+      == (search.max_average is not some(longest)
+        or entrant.hold.minutes.value() <= longest * entrant.hold.calls.value())
+  }
+
+  claim are_entrants(entrants, question, search)
+
+  prove every rounds: List<Size>, plan: Plan {
+    if could_win(question, search, rounds, plan) {
+      any entrant in entrants { entrant.rounds == rounds and entrant.plan == plan }
+    }
+  } by {
+    if all_rounds.find(rounds) is some(position) {
+      prove searched[position].plan == plan
+      prove entrants.has(searched[position])
+    }
+  }
+}
+
 spec fn Rest.ways(self) -> (Int, Int) { (@worse_off.value(), @better_off.value()) }
 
 spec fn Score.merit(self) -> Merit {
@@ -38,31 +75,103 @@ spec fn Score.is_right_for(self, question: Question, search: Search, staffing: S
     and @merit() == merit(question, @entrant.rounds, @entrant.plan, staffing)
 }
 
+spec fn suit_night(entrants: [Entrant], question: Question) -> Bool {
+  every entrant in entrants { entrant.plan.routings.size == question.night.quarters.size }
+}
+
+spec fn Entrant.merit_with(self, question: Question, staffing: Staffing) -> Merit {
+  (worse_off, better_off) = ways_for_each(question, @plan, staffing)
+  Merit { worse_off, better_off, minutes_held: @hold.minutes.value(), rounds: @rounds }
+}
+
+// Whether this is what one of these entrants scores with this staffing.
+spec fn Score.is_earned(self, question: Question, entrants: [Entrant], staffing: Staffing) -> Bool {
+  entrants.has(@entrant) and @merit() == @entrant.merit_with(question, staffing)
+}
+
 // Whether it's that with one of the question's handovers.
-spec fn Score.is_achieved(self, question: Question, search: Search) -> Bool {
-  any fairest in question.handovers { @is_right_for(question, search, :handover(fairest)) }
+spec fn Score.is_achieved(self, question: Question, entrants: [Entrant]) -> Bool {
+  any fairest in question.handovers { @is_earned(question, entrants, :handover(fairest)) }
+}
+
+// Whether none of these entrants outranks this score, with this staffing.
+spec fn Score.holds_off(self, question: Question, entrants: [Entrant], staffing: Staffing) -> Bool {
+  every entrant in entrants {
+    not entrant.merit_with(question, staffing).outranks(@merit())
+  }
+}
+
+spec fn Score.holds_off_batch(self, question: Question, entrants: [Entrant], batch: Batch) -> Bool {
+  batch.until <= entrants.size
+    and @holds_off(question, entrants[batch.from..batch.until], :handover(batch.ceiling.handover))
+}
+
+// Whether each of the first `count` entrants is in a batch with this handover.
+spec fn cover(batches: [Batch], handover: Size, count: Int) -> Bool {
+  every position in 0..count {
+    any batch in batches {
+      batch.ceiling.handover == handover and batch.from <= position < batch.until
+    }
+  }
+}
+
+proof fn better_holds_off(
+  better: Score,
+  score: Score,
+  question: Question,
+  entrants: [Entrant],
+  batch: Batch,
+) {
+  require score.holds_off_batch(question, entrants, batch)
+    and not score.merit().outranks(better.merit())
+  claim better.holds_off_batch(question, entrants, batch)
+}
+
+proof fn batches_cover(
+  best: Score,
+  question: Question,
+  entrants: [Entrant],
+  batches: [Batch],
+  handover: Size,
+) {
+  require cover(batches, handover, entrants.size)
+  require every batch in batches { best.holds_off_batch(question, entrants, batch) }
+  claim best.holds_off(question, entrants, :handover(handover))
 }
 
 proof fn best_of_all_is_unbeaten(
-  best: Merit,
+  best: Score,
   entrants: [Entrant],
   question: Question,
   search: Search,
   staffing: Staffing,
 ) {
-  require are_entrants(entrants, question, search)
-  require every entrant in entrants {
-    not merit(question, entrant.rounds, entrant.plan, staffing).outranks(best)
-  }
-
-  claim is_unbeaten(best, question, search, staffing)
+  require are_entrants(entrants, question, search) and best.holds_off(question, entrants, staffing)
+  claim is_unbeaten(best.merit(), question, search, staffing)
 }
 
-proof fn better_is_unbeaten(one: Merit, other: Merit, question: Question) {
-  claim every search: Search, staffing: Staffing {
-    if is_unbeaten(other, question, search, staffing) and not other.outranks(one) {
-      is_unbeaten(one, question, search, staffing)
-    }
+proof fn best_alone_wins(best: Score, entrants: [Entrant], question: Question, search: Search) {
+  require are_entrants(entrants, question, search) and best.is_earned(question, entrants, :alone)
+  require best.holds_off(question, entrants, :alone)
+  claim best.is_right_for(question, search, :alone)
+  claim is_unbeaten(best.merit(), question, search, :alone)
+  claim keeps_quiet(best.entrant.plan.routings, search.rules.quiet)
+
+  best_of_all_is_unbeaten(best, entrants, question, search, :alone)
+}
+
+proof fn best_for_two_wins(best: Score, entrants: [Entrant], question: Question, search: Search) {
+  require are_entrants(entrants, question, search) and best.is_achieved(question, entrants)
+  require every other in question.handovers { best.holds_off(question, entrants, :handover(other)) }
+  claim any fairest in question.handovers {
+    best.is_right_for(question, search, :handover(fairest))
+  }
+
+  claim keeps_quiet(best.entrant.plan.routings, search.rules.quiet)
+  claim every other in question.handovers {
+    is_unbeaten(best.merit(), question, search, :handover(other))
+  } by {
+    best_of_all_is_unbeaten(best, entrants, question, search, :handover(other))
   }
 }
 
