@@ -180,16 +180,21 @@ fn Tally.add_outcomes(
   }
 }
 
-fn add_ways(edit ways: Map<State, Nat>, state: State, count: Nat) {
+fn add_ways(edit ways: Map<State, Nat>, state: State, take count: Nat) {
   claim every shift: Shift, offset: Int, goal: Int {
     prospects(ways.entry_list(), shift, offset, goal)
       == prospects((old ways).entry_list(), shift, offset, goal)
         + count.value() * ways_to_rest(shift, offset, state.progress(), goal)
   }
 
-  total = if ways.get(state) is some(earlier) { earlier.add(count) } else { count }
-  proof prospects_after_adding(ways.entry_list(), state, count, total)
-  ways[state] = total
+  spec before = ways.entry_list()
+  if edit ways.get(state) is some(total) {
+    total = total.add(count)
+    proof prospects_after_adding(before, state, count, total)
+  } else {
+    proof prospects_after_adding(before, state, count, count)
+    ways[state] = count
+  }
 }
 
 fn Tally.chance_of_at_least(self, goal: Size) -> Chance {
