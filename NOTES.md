@@ -1,16 +1,15 @@
 # Notes
 
 ## Open questions about the spec
-- **May quiet hours hold a routine call beyond `--limit`?** Here they may not, since rule 2 always
-  holds. The command is refused if the quiet hours are longer than the limit, or if putting off an
-  `--every` round leaves a longer gap. So a ward with four quiet hours needs `--limit 240` or more,
-  and that limit then applies to the rest of the night too.
+None.
 
 ## Rules that must always hold
 1. An urgent call is never delayed to protect sleep.
-2. A routine call never waits beyond the stated limit.
+2. A routine call never waits beyond the stated limit. Quiet hours never override it, and a command
+   in which they would is refused.
 3. No call is lost, or given to both physicians.
-4. Every chance is exact: it's what you'd get by listing every night that could happen.
+4. Every chance is exact: it's what you'd get by listing every night that could happen. So are each
+   row's calls left at the end.
 5. Each physician's longest-rest chances total exactly one.
 6. The chosen handover gives the worse-off physician the best chance among the times compared, and
    the "Fairest:" line gives the best among all the plans and times compared. No row with the same
@@ -54,9 +53,16 @@
   same times in another order are another name.
 - Rows are ranked by the same two chances, whichever physician has which. A tie goes to the shorter
   exact average hold, and then to the first in the report.
+- "Nearly as fair" names a row whose exact average hold is shorter than the chosen row's. At its own
+  fairest handover, neither its worse chance nor its better one may be 1/10000 or more below the
+  chosen row's. The shortest such hold is named, and then the first in the report. If no row
+  qualifies, there's no line.
 - The average hold is how long a routine call in each quarter hour would be held, until its round,
   the end of the quiet hours or the night's end, weighted by the routine chances. It's zero if no
   routine call is possible. It's printed with one decimal, and halves round up.
+- "Calls left at end" is the expected number of routine calls held until the night's end, including
+  those held for a round then, or by quiet hours that end then. It's printed with one decimal, and
+  halves round up. It affects no ranking.
 - A search tries every plan that has from one to COUNT rounds, keeps the limit, includes the
   `--keep` times and has no round inside the quiet hours. Its rounds are after the night's start and
   before its end, and any other `--keep` time is refused. Kept times count toward COUNT, and one
@@ -66,7 +72,8 @@
   the other. The winner for one has the best "No handover" chance. For both, a tie goes to the
   shorter average hold, then to fewer rounds, and then to the earlier round where they first differ.
 - A search replaces the default rounds. `--keep` and `--max-average` apply to no other row, so
-  "Fairest:" may choose a plan that doesn't keep them. Without `--search`, both are refused.
+  "Fairest:" and "Nearly as fair" may name a plan that doesn't keep them. Without `--search`, both
+  options are refused.
 - A search is refused if no plan could win, as when the whole night is quiet. One with over 20,000
   plans is refused as `too many`, whatever `--max-average` says.
 - `--quiet FROM-TO` is given once at most. Both times are on the night's quarter hours, and FROM is
@@ -77,6 +84,7 @@
   TO otherwise, unless one was due then. A `--rounds` or `--keep` time inside is refused, and the
   default rounds are left out.
 - Quiet hours that are longer than the limit are refused, even where a routine call's chance is
-  zero. Work that was put through by FROM may run on into them, and a handover may be inside.
+  zero. So four quiet hours need `--limit 240` or more, which then applies to the whole night. Work
+  that was put through by FROM may run on into them, and a handover may be inside.
 - 100.00% means certain and 0.00% impossible. A chance that would round to either is printed as
   `>99.99%` or `<0.01%`. A length of rest that's impossible for both physicians has no row.

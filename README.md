@@ -140,7 +140,7 @@ The odds are exact for this picture of a night:
 - A round wakes the physician on duty only if a call is held for it. Calls that are still held when
   the night ends are put through then.
 
-NOTES.md has the finer rules, and an open question.
+NOTES.md has the finer rules.
 
 ## What's proved, and what's tested
 The proofs start from the file and the options once they've been read, and stop at the figures and
