@@ -14,19 +14,22 @@ The report begins:
 
     Chance of 4h of unbroken sleep between 23:00 and 07:00
 
-    Routine calls             No handover  Fairest handover  First physician  Second physician  Average hold
-    as they come                   24.37%             02:45           97.61%            90.16%       0.0 min
-    in rounds every 1h             25.00%             02:45           97.88%            98.00%      37.3 min
-    in rounds every 2h             23.25%             02:45           97.93%            98.00%      66.7 min
-    in rounds at 01:00,04:00       31.45%             02:45           97.93%            98.00%      83.1 min
+    Routine calls             No handover  Fairest handover  First physician  Second physician  Average hold  Calls left at end
+    as they come                   24.37%             02:45           97.61%            90.16%       0.0 min                0.0
+    in rounds every 1h             25.00%             02:45           97.88%            98.00%      37.3 min                1.1
+    in rounds every 2h             23.25%             02:45           97.93%            98.00%      66.7 min                1.9
+    in rounds at 01:00,04:00       31.45%             02:45           97.93%            98.00%      83.1 min                2.4
 
     Fairest: hand over at 02:45, with routine calls in rounds every 2h.
     The worse-off physician's chance is 97.93%.
 
 "No handover" is the chance for one physician who takes the whole night. "Average hold" is how long
 a routine call is held before it's put through, with each quarter hour weighted by its routine
-chance. For the fairest plan, the report goes on with both physicians' chances at every handover
-time, and then their chances of each length of longest rest.
+chance. "Calls left at end" is how many routine calls the next shift can expect to find still held.
+They cost neither physician any sleep, and affect no ranking.
+
+For the fairest plan, the report goes on with both physicians' chances at every handover time, and
+then their chances of each length of longest rest.
 
 The file is a CSV with a row for each quarter hour of the night, in order. A row gives the chance of
 an urgent call and of a routine call, each written like `0.06`, `6%` or `3/50`. Name the file `-` to
@@ -50,7 +53,7 @@ read standard input.
 | `--search COUNT` | Find the best times for up to this many rounds, from 1 to 95. |
 | `--keep TIMES` | Search only the plans that include these rounds. Can be repeated. |
 | `--max-average MINUTES` | The longest average hold that a winner of the search may have. |
-| `--exact` | Print each chance and average hold as a fraction, with no rounding. |
+| `--exact` | Print each chance, average hold and number of calls left as a fraction, with no rounding. |
 
 With no `--every`, `--rounds`, `--search` or `--quiet`, it compares rounds that are as far apart as
 the limit allows. The exit code is 1 for a mistake in the file, 2 for a wrong option, a search
@@ -66,9 +69,9 @@ The report begins:
 
     Chance of 4h of unbroken sleep between 23:00 and 07:00, with quiet hours from 00:30 to 04:30
 
-    Routine calls       No handover  Fairest handover  First physician  Second physician  Average hold
-    as they come             54.74%             02:45           97.94%            98.00%      43.7 min
-    in rounds every 1h       61.22%             02:45           97.94%            98.00%      83.6 min
+    Routine calls       No handover  Fairest handover  First physician  Second physician  Average hold  Calls left at end
+    as they come             54.74%             02:45           97.94%            98.00%      43.7 min                0.0
+    in rounds every 1h       61.22%             02:45           97.94%            98.00%      83.6 min                1.1
 
 Both times fall on the night's quarter hours. FROM may be the night's start and TO its end, even on
 a whole day. A time is *inside* if it's after FROM and before TO, and no plan puts a routine call
@@ -92,10 +95,10 @@ This searches every plan of one, two or three rounds that keeps the limit. Its r
 
     Chance of 5h of unbroken sleep between 23:00 and 07:00
 
-    Routine calls                   No handover  Fairest handover  First physician  Second physician  Average hold
-    as they come                         10.55%             02:45           60.92%            59.58%       0.0 min
-    in rounds at 00:30,01:00,04:00       25.60%             02:30           89.22%            88.58%      75.5 min
-    in rounds at 00:30,01:30,04:00       27.50%             02:30           88.08%            88.58%      70.0 min
+    Routine calls                   No handover  Fairest handover  First physician  Second physician  Average hold  Calls left at end
+    as they come                         10.55%             02:45           60.92%            59.58%       0.0 min                0.0
+    in rounds at 00:30,01:00,04:00       25.60%             02:30           89.22%            88.58%      75.5 min                2.4
+    in rounds at 00:30,01:30,04:00       27.50%             02:30           88.08%            88.58%      70.0 min                2.4
 
     Plans searched: 844
     Best found for two physicians: in rounds at 00:30,01:00,04:00

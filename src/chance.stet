@@ -67,6 +67,17 @@ pub fn show_fraction(numerator: Nat, denominator: Nat) -> Text {
   if common == denominator { "{above}" } else { "{above}/{quotient(denominator, common)}" }
 }
 
+// Any fraction to the nearest tenth, with halves rounded up.
+pub fn show_tenths(numerator: Nat, denominator: Nat) -> Text {
+  tenths = numerator.to_integer()
+      .mul_int(10)
+      .div_rounded(denominator.to_integer(), :half_up)
+      ?.to_int()
+    else panic("no figure is more than the minutes in a day")
+
+  "{tenths / 10}.{tenths % 10}"
+}
+
 // The nearest hundredth of a percent. Only what's certain is shown as 100.00%, and only what's
 // impossible as 0.00%.
 pub fn Chance.percentage(self) -> Text {

@@ -137,3 +137,18 @@ pub spec fn minutes_held(night: Night, plan: Plan) -> Int {
 pub spec fn calls_in_all(night: Night) -> Int {
   range_list(0, night.quarters.size).sum(offset => ways_with_routine(night, offset))
 }
+
+// Whether a routine call in this quarter hour is held, and nothing releases it before the end.
+spec fn is_left_at_end(plan: Plan, offset: Int) -> Bool {
+  plan.routings.get(offset) != :put_through
+    and every later in offset + 1..plan.routings.size { plan.routings.get(later) == :hold }
+}
+
+pub spec fn ways_left_at_end(night: Night, plan: Plan, offset: Int) -> Int {
+  if is_left_at_end(plan, offset) { ways_with_routine(night, offset) } else { 0 }
+}
+
+// The calls to expect at the end are these, divided by the ways that routine calls can fall.
+pub spec fn calls_left_at_end(night: Night, plan: Plan) -> Int {
+  range_list(0, night.quarters.size).sum(offset => ways_left_at_end(night, plan, offset))
+}

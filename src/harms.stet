@@ -112,6 +112,36 @@ proof fn only_later_calls_are_held(shift: Shift, calls: [Calls], from: Int) {
   }
 }
 
+// However a night goes, the calls that count as left at its end are just those that the switchboard
+// still has, so none is hidden from the next shift.
+pub proof fn calls_left_are_those_still_held(shift: Shift, calls: [Calls]) {
+  require calls.size == shift.night.quarters.size
+  claim after_calls(shift, calls).held == left_at_end(shift.plan, calls)
+
+  held_calls_are_left(shift, calls)
+}
+
+spec fn left_at_end(plan: Plan, calls: [Calls]) -> Int {
+  latest = calls.last() else return 0
+  left_at_end(plan, calls[..calls.size - 1])
+    + if latest.routine and is_left_at_end(plan, calls.size - 1) { 1 } else { 0 }
+}
+
+// Whatever is held at some time is left at the end, unless there's a release still to come.
+proof fn held_calls_are_left(shift: Shift, calls: [Calls]) {
+  require calls.size <= shift.plan.routings.size
+  claim left_at_end(shift.plan, calls)
+    == if every later in calls.size..shift.plan.routings.size {
+      shift.plan.routings[later] == :hold
+    } {
+      after_calls(shift, calls).held
+    } else {
+      0
+    }
+
+  if calls.size > 0 { held_calls_are_left(shift, calls[..calls.size - 1]) }
+}
+
 // No plan's average hold exceeds a limit that it keeps.
 pub proof fn average_hold_keeps_limit(night: Night, plan: Plan, limit: Int) {
   require plan.routings.size == night.quarters.size and keeps_limit(plan.routings, limit)

@@ -1,8 +1,10 @@
-// Works out how long a plan holds routine calls, on average.
+// Works out how long a plan holds routine calls, on average, and how many it leaves at the end.
 import big { Nat }
 import ./chance
-import ./clock { Minutes }
-import ./definition { calls_in_all, minutes_held, routine_cases, ways_with_routine }
+import ./clock { Minutes, minutes_per_quarter }
+import ./definition {
+  calls_in_all, calls_left_at_end, minutes_held, routine_cases, ways_left_at_end, ways_with_routine,
+}
 import ./night { Night }
 import ./switchboard { Plan, longest_wait }
 
@@ -11,6 +13,15 @@ import ./switchboard { Plan, longest_wait }
 pub fn weights(night: Night) -> List<Nat> {
   claim are_weights_of(result, night)
 
+  common = common_denominator(night)
+  night.quarters.map(quarter => {
+    quarter.routine.ways.mul(chance.quotient(common, quarter.routine.out_of))
+  })
+}
+
+fn common_denominator(night: Night) -> Nat {
+  claim result.value() == routine_cases(night.quarters)
+
   var common = Nat.from_u64(1)
   for offset, quarter in night.quarters {
     invariant common.value() == routine_cases(night.quarters[..offset])
@@ -18,9 +29,7 @@ pub fn weights(night: Night) -> List<Nat> {
     common = common.mul(quarter.routine.out_of)
   }
 
-  night.quarters.map(quarter => {
-    quarter.routine.ways.mul(chance.quotient(common, quarter.routine.out_of))
-  })
+  common
 }
 
 pub spec fn are_weights_of(weights: [Nat], night: Night) -> Bool {
@@ -80,10 +89,30 @@ fn Hold.divisor(self) -> Nat {
 pub fn Hold.fraction(self) -> Text { "{chance.show_fraction(@minutes, @divisor())} min" }
 
 // The average to the nearest tenth, such as 18.5 min.
-pub fn Hold.decimal(self) -> Text {
-  scaled = @minutes.to_integer().mul_int(10)
-  tenths = scaled.div_rounded(@divisor().to_integer(), :half_up)?.to_int()
-    else panic("no call is held for more than a day")
+pub fn Hold.decimal(self) -> Text { "{chance.show_tenths(@minutes, @divisor())} min" }
 
-  "{tenths / 10}.{tenths % 10} min"
+// The routine calls that are held until the night's end, over all `out_of` ways that they can fall.
+pub data CallsLeft { calls: Nat, out_of: Nat }
+
+pub fn calls_left(plan: Plan, night: Night) -> CallsLeft {
+  require plan.routings.size == night.quarters.size
+  claim result.calls.value() == calls_left_at_end(night, plan)
+  claim result.out_of.value() == routine_cases(night.quarters)
+
+  var calls = Nat.zero()
+  for offset, weight in weights(night) {
+    invariant calls.value() == range_list(0, offset).sum(at => ways_left_at_end(night, plan, at))
+
+    if plan.wait(offset) == (night.quarters.size - offset) * minutes_per_quarter {
+      calls = calls.add(weight)
+    }
+  }
+
+  CallsLeft { calls, out_of: common_denominator(night) }
 }
+
+// The exact number to expect, such as 13/20.
+pub fn CallsLeft.fraction(self) -> Text { chance.show_fraction(@calls, @out_of) }
+
+// The number to expect, to the nearest tenth, such as 4.7.
+pub fn CallsLeft.decimal(self) -> Text { chance.show_tenths(@calls, @out_of) }

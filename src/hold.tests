@@ -34,3 +34,20 @@ test "an average is held to a maximum exactly, and not as it's printed" {
   expect not hold_of(["0.33333333333333333333334", "2/3"], []).is_at_most(20)
   expect hold_of(["0", "0"], []).is_at_most(0)
 }
+
+fn left_by(routine_chances: [Text], rounds: [Size]) -> CallsLeft {
+  forecast = night.parse(night_csv(routine_chances.map(routine => "1/2,{routine}")))
+  calls_left(Plan.with_rounds(routine_chances.size, rounds, 1440), forecast)
+}
+
+test "the calls left are those from the last round on, even with a round at the night's end" {
+  expect left_by(["1/3", "1/7", "0", "0.5"], [1]).fraction() == "9/14"
+  expect left_by(["1/3", "1/7", "0", "0.5"], [1, 4]).fraction() == "9/14"
+  expect left_by(["1", "1", "0"], [2]).fraction() == "0"
+  expect left_by(repeated(96, "1"), []).decimal() == "96.0"
+}
+
+test "half a tenth of a call rounds up, and anything less rounds down" {
+  expect left_by(["0", "0.05"], []).decimal() == "0.1"
+  expect left_by(["0", "0.04999999999999999999999"], []).decimal() == "0.0"
+}

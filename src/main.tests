@@ -23,9 +23,9 @@ test "the report compares the plans, and gives the details of the fairest" with 
   expected = """
     Chance of 1h15 of unbroken sleep between 23:00 and 01:00
 
-    Routine calls       No handover  Fairest handover  First physician  Second physician  Average hold
-    as they come              0.00%             23:45          100.00%             0.00%       0.0 min
-    in rounds every 2h       75.00%             00:00          100.00%            75.00%      81.4 min
+    Routine calls       No handover  Fairest handover  First physician  Second physician  Average hold  Calls left at end
+    as they come              0.00%             23:45          100.00%             0.00%       0.0 min                0.0
+    in rounds every 2h       75.00%             00:00          100.00%            75.00%      81.4 min                3.5
 
     Fairest: hand over at 00:00, with routine calls in rounds every 2h.
     The worse-off physician's chance is 75.00%.
@@ -467,10 +467,10 @@ test "a hold lasts until the round, and is weighted by the routine chances" with
   expected = """
     Chance of 30m of unbroken sleep between 02:00 and 03:00
 
-    Routine calls             No handover  Fairest handover  First physician  Second physician  Average hold
-    as they come                   80.63%             02:30          100.00%           100.00%       0.0 min
-    in rounds every 30m            92.50%             02:30          100.00%           100.00%      30.0 min
-    in rounds at 02:15,02:45       75.00%             02:30           92.50%           100.00%      15.0 min
+    Routine calls             No handover  Fairest handover  First physician  Second physician  Average hold  Calls left at end
+    as they come                   80.63%             02:30          100.00%           100.00%       0.0 min                0.0
+    in rounds every 30m            92.50%             02:30          100.00%           100.00%      30.0 min                0.3
+    in rounds at 02:15,02:45       75.00%             02:30           92.50%           100.00%      15.0 min                0.0
 
     Fairest: hand over at 02:30, with routine calls as they come.
     The worse-off physician's chance is 100.00%.
@@ -500,10 +500,10 @@ test "two physicians and one may have different winners" with scenarios {
   expected = """
     Chance of 1h15 of unbroken sleep between 23:15 and 01:15
 
-    Routine calls             No handover  Fairest handover  First physician  Second physician  Average hold
-    as they come                   66.91%             00:15           90.00%            90.00%       0.0 min
-    in rounds at 23:30,00:30       67.23%             00:15          100.00%            90.00%      30.0 min
-    in rounds at 23:45,00:30       67.23%             00:15           80.00%            90.00%      23.8 min
+    Routine calls             No handover  Fairest handover  First physician  Second physician  Average hold  Calls left at end
+    as they come                   66.91%             00:15           90.00%            90.00%       0.0 min                0.0
+    in rounds at 23:30,00:30       67.23%             00:15          100.00%            90.00%      30.0 min                0.7
+    in rounds at 23:45,00:30       67.23%             00:15           80.00%            90.00%      23.8 min                0.7
 
     Plans searched: 13
     Best found for two physicians: in rounds at 23:30,00:30
@@ -554,10 +554,10 @@ test "a tie goes to the shorter hold, and a double winner has one row" with scen
   expected = """
     Chance of 45m of unbroken sleep between 01:00 and 03:00
 
-    Routine calls             No handover  Fairest handover  First physician  Second physician  Average hold
-    as they come                  100.00%             02:00          100.00%           100.00%       0.0 min
-    in rounds every 1h30          100.00%             02:00          100.00%           100.00%      60.0 min
-    in rounds at 01:15,02:45      100.00%             02:00          100.00%           100.00%      15.0 min
+    Routine calls             No handover  Fairest handover  First physician  Second physician  Average hold  Calls left at end
+    as they come                  100.00%             02:00          100.00%           100.00%       0.0 min                0.0
+    in rounds every 1h30          100.00%             02:00          100.00%           100.00%      60.0 min                1.0
+    in rounds at 01:15,02:45      100.00%             02:00          100.00%           100.00%      15.0 min                0.0
 
     Plans searched: 61
     Best found for two physicians: in rounds at 01:15,02:45
@@ -588,9 +588,9 @@ test "a search keeps --keep and --max-average, with exact figures" with scenario
   expected = """
     Chance of 1h of unbroken sleep between 23:15 and 01:15
 
-    Routine calls                   No handover  Fairest handover  First physician  Second physician  Average hold
-    as they come                    39789/50000             00:45      35721/50000                 1         0 min
-    in rounds at 23:30,23:45,00:15   8613/10000             23:45                1            81/100    315/17 min
+    Routine calls                   No handover  Fairest handover  First physician  Second physician  Average hold  Calls left at end
+    as they come                    39789/50000             00:45      35721/50000                 1         0 min                  0
+    in rounds at 23:30,23:45,00:15   8613/10000             23:45                1            81/100    315/17 min               7/10
 
     Plans searched: 22
     Best found for two physicians: in rounds at 23:30,23:45,00:15
@@ -627,10 +627,10 @@ test "three rounds are found for the README's night, and a winner's row isn't re
   expected = """
     Chance of 5h of unbroken sleep between 23:00 and 07:00
 
-    Routine calls                   No handover  Fairest handover  First physician  Second physician  Average hold
-    as they come                         10.55%             02:45           60.92%            59.58%       0.0 min
-    in rounds at 00:30,01:30,04:00       27.50%             02:30           88.08%            88.58%      70.0 min
-    in rounds at 00:30,01:00,04:00       25.60%             02:30           89.22%            88.58%      75.5 min
+    Routine calls                   No handover  Fairest handover  First physician  Second physician  Average hold  Calls left at end
+    as they come                         10.55%             02:45           60.92%            59.58%       0.0 min                0.0
+    in rounds at 00:30,01:30,04:00       27.50%             02:30           88.08%            88.58%      70.0 min                2.4
+    in rounds at 00:30,01:00,04:00       25.60%             02:30           89.22%            88.58%      75.5 min                2.4
 
     Plans searched: 844
     Best found for two physicians: in rounds at 00:30,01:00,04:00
@@ -708,8 +708,8 @@ test "calls that come in the quiet hours are held until they end" with scenarios
   expected = """
     Chance of 1h of unbroken sleep between 23:15 and 01:15, with quiet hours from 23:30 to 00:45
 
-    Routine calls  No handover  Fairest handover  First physician  Second physician  Average hold
-    as they come        91.94%             00:15          100.00%           100.00%      22.1 min
+    Routine calls  No handover  Fairest handover  First physician  Second physician  Average hold  Calls left at end
+    as they come        91.94%             00:15          100.00%           100.00%      22.1 min                0.0
 
     Fairest: hand over at 00:15, with routine calls as they come.
     The worse-off physician's chance is 100.00%.
@@ -757,11 +757,11 @@ test "rounds inside the quiet hours are put off, and make one round" with scenar
   expected = """
     Chance of 45m of unbroken sleep between 01:00 and 03:00, with quiet hours from 01:30 to 02:15
 
-    Routine calls             No handover  Fairest handover  First physician  Second physician  Average hold
-    as they come                    37/40             01:45                1                 1        12 min
-    in rounds every 15m             47/80             01:45                1                 1        21 min
-    in rounds every 30m            67/160             01:45                1                 1        27 min
-    in rounds at 01:30,02:15       67/160             01:45                1                 1        27 min
+    Routine calls             No handover  Fairest handover  First physician  Second physician  Average hold  Calls left at end
+    as they come                    37/40             01:45                1                 1        12 min                  0
+    in rounds every 15m             47/80             01:45                1                 1        21 min                  0
+    in rounds every 30m            67/160             01:45                1                 1        27 min                1/2
+    in rounds at 01:30,02:15       67/160             01:45                1                 1        27 min                1/2
 
     Fairest: hand over at 01:45, with routine calls as they come.
     The worse-off physician's chance is 1.
@@ -789,10 +789,10 @@ test "a search counts only the plans with no round inside the quiet hours" with 
   expected = """
     Chance of 1h of unbroken sleep between 23:15 and 01:15, with quiet hours from 00:00 to 00:45
 
-    Routine calls             No handover  Fairest handover  First physician  Second physician  Average hold
-    as they come                   90.94%             00:15          100.00%           100.00%       4.4 min
-    in rounds at 23:45,00:45       75.06%             00:15          100.00%           100.00%      21.2 min
-    in rounds at 00:45             99.00%             00:15          100.00%           100.00%      52.9 min
+    Routine calls             No handover  Fairest handover  First physician  Second physician  Average hold  Calls left at end
+    as they come                   90.94%             00:15          100.00%           100.00%       4.4 min                0.0
+    in rounds at 23:45,00:45       75.06%             00:15          100.00%           100.00%      21.2 min                0.5
+    in rounds at 00:45             99.00%             00:15          100.00%           100.00%      52.9 min                0.5
 
     Plans searched: 13
     Best found for two physicians: in rounds at 23:45,00:45
@@ -828,9 +828,9 @@ test "the README's night can have four quiet hours" with scenarios {
   expected = """
     Chance of 4h of unbroken sleep between 23:00 and 07:00, with quiet hours from 00:30 to 04:30
 
-    Routine calls       No handover  Fairest handover  First physician  Second physician  Average hold
-    as they come             54.74%             02:45           97.94%            98.00%      43.7 min
-    in rounds every 1h       61.22%             02:45           97.94%            98.00%      83.6 min
+    Routine calls       No handover  Fairest handover  First physician  Second physician  Average hold  Calls left at end
+    as they come             54.74%             02:45           97.94%            98.00%      43.7 min                0.0
+    in rounds every 1h       61.22%             02:45           97.94%            98.00%      83.6 min                1.1
 
     Fairest: hand over at 02:45, with routine calls in rounds every 1h.
     The worse-off physician's chance is 97.94%.
@@ -903,9 +903,9 @@ test "quiet hours can last until a whole day's end" with scenarios {
   expected = """
     Chance of 12h of unbroken sleep between 08:00 and 08:00, with quiet hours from 05:00 to 08:00
 
-    Routine calls       No handover  Fairest handover  First physician  Second physician  Average hold
-    as they come            100.00%             20:00          100.00%           100.00%      60.0 min
-    in rounds every 2h       95.00%             20:00          100.00%           100.00%     108.0 min
+    Routine calls       No handover  Fairest handover  First physician  Second physician  Average hold  Calls left at end
+    as they come            100.00%             20:00          100.00%           100.00%      60.0 min                0.8
+    in rounds every 2h       95.00%             20:00          100.00%           100.00%     108.0 min                0.8
 
     Fairest: hand over at 20:00, with routine calls as they come.
     The worse-off physician's chance is 100.00%.

@@ -128,6 +128,18 @@ pub fn Ward.wait_minutes(self, offset: Int) -> Int {
   @put_through_at(Call { minute: offset * 15, is_urgent: false }) - offset * 15
 }
 
+// The routine calls to expect at the night's end are the first of these divided by the second.
+pub fn Ward.calls_left(self) -> (Int, Int) {
+  var calls = 0, out_of = 0
+  for history in @histories() {
+    calls += history.ways
+      * history.calls.count(call => @put_through_at(call) == @quarters.size * 15)
+    out_of += history.ways
+  }
+
+  (calls, out_of)
+}
+
 fn Ward.longest_sleep_minutes(self, calls: [Call], physician: Physician) -> Int {
   end = @quarters.size * 15
   var new_work = List.filled(end + 1, 0)

@@ -248,6 +248,14 @@ fn Request.average_hold(self, plan: Plan) -> Text {
   "{tenths / 10}.{tenths % 10} min"
 }
 
+fn Request.calls_left(self, plan: Plan) -> Text {
+  (calls, out_of) = plan.ward.calls_left()
+  if @is_exact { return Odds { ways_by_quarters: [], out_of }.fraction(calls) }
+
+  tenths = (20 * calls + out_of) / (2 * out_of)
+  "{tenths / 10}.{tenths % 10}"
+}
+
 fn Request.row(self, choice: Choice) -> List<Text> {
   [@time(choice.handover), @chance_of_goal(choice.first), @chance_of_goal(choice.second)]
 }
@@ -273,13 +281,13 @@ pub fn Request.report(self) -> List<List<Text>> {
     [],
     [
       "Routine calls", "No handover", "Fairest handover", "First physician", "Second physician",
-      "Average hold",
+      "Average hold", "Calls left at end",
     ],
   ]
   for position, plan in plans {
     fairest = @fairest(choices.filter(choice => choice.plan == position))
     alone = @chance_of_goal(plan.ward.odds(:alone))
-    lines.push([plan.name, alone] + @row(fairest) + [@average_hold(plan)])
+    lines.push([plan.name, alone] + @row(fairest) + [@average_hold(plan), @calls_left(plan)])
   }
 
   if @search is some(count) {

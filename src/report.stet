@@ -4,13 +4,13 @@ import ./advice { Advice, is_fairest }
 import ./chance { Chance }
 import ./clock { duration, minutes_per_quarter }
 import ./handover { Comparison, Split }
-import ./hold { Hold }
+import ./hold { CallsLeft, Hold }
 import ./odds
 import ./options { NamedPlan, Question }
 import ./search { Findings }
 import ./switchboard { keeps_quiet }
 
-// How chances and average holds are written.
+// How chances, average holds and calls left are written.
 pub type Style = percentage | fraction
 
 fn Style.show(self, chance: Chance) -> Text {
@@ -24,6 +24,13 @@ fn Style.show_hold(self, average: Hold) -> Text {
   match self {
     :percentage => average.decimal()
     :fraction => average.fraction()
+  }
+}
+
+fn Style.show_calls(self, left: CallsLeft) -> Text {
+  match self {
+    :percentage => left.decimal()
+    :fraction => left.fraction()
   }
 }
 
@@ -72,7 +79,7 @@ fn summary(question: Question, comparisons: [Comparison], style: Style) -> Text 
   var rows: List<List<Text>> = [
     [
       "Routine calls", "No handover", "Fairest handover", "First physician", "Second physician",
-      "Average hold",
+      "Average hold", "Calls left at end",
     ],
   ]
 
@@ -85,6 +92,7 @@ fn summary(question: Question, comparisons: [Comparison], style: Style) -> Text 
       style.show(comparison.fairest.first),
       style.show(comparison.fairest.second),
       style.show_hold(hold.under(question.plans[index].plan, night)),
+      style.show_calls(hold.calls_left(question.plans[index].plan, night)),
     ])
   }
 
@@ -168,5 +176,5 @@ fn length(quarters: Int) -> Text { duration(quarters * minutes_per_quarter) }
 
 // A title and a table, with labels in its first column and figures in the rest.
 fn section(title: Str, rows: [List<Text>]) -> Text {
-  "{title}\n\n{unicode.format_table(rows, [:left, :right, :right, :right, :right, :right])}"
+  "{title}\n\n{unicode.format_table(rows, [:left, :right, :right, :right, :right, :right, :right])}"
 }
