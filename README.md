@@ -28,6 +28,15 @@ a routine call is held before it's put through, with each quarter hour weighted 
 chance. "Calls left at end" is how many routine calls the next shift can expect to find still held.
 They cost neither physician any sleep, and affect no ranking.
 
+"Fairest:" names the row that's best for the worse-off physician, and then for the other. A tie goes
+to the shorter average hold. The smallest gain is enough to win, so the report also points out any
+row with a shorter hold that lowers neither chance by as much as 1/10000. With
+`--limit 180 --goal 180` and no rounds given, it says:
+
+    Fairest: hand over at 02:00, with routine calls in rounds every 3h.
+    The worse-off physician's chance is >99.99%.
+    Nearly as fair, with a shorter hold: hand over at 02:00, with routine calls as they come.
+
 For the fairest plan, the report goes on with both physicians' chances at every handover time, and
 then their chances of each length of longest rest.
 

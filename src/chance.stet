@@ -48,6 +48,17 @@ pub fn Chance.compare(self, other: Chance) -> Int {
   @ways.mul(other.out_of).compare(other.ways.mul(@out_of))
 }
 
+// Whether this is less than 1/10,000 below the other, or isn't below it at all.
+pub fn Chance.nearly_reaches(self, other: Chance) -> Bool {
+  claim if @out_of.value() == other.out_of.value() {
+    result == ((other.ways.value() - @ways.value()) * 10_000 < @out_of.value())
+  }
+
+  scale = Nat.from_u64(10_000)
+  raised = @ways.mul(scale).add(@out_of)
+  raised.mul(other.out_of).compare(other.ways.mul(scale).mul(@out_of)) > 0
+}
+
 pub spec fn Chance.is_at_most(self, other: Chance) -> Bool {
   @ways.value() * other.out_of.value() <= other.ways.value() * @out_of.value()
 }

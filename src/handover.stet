@@ -32,7 +32,7 @@ pub fn Split.worse_off(self) -> Chance {
   if @first.compare(@second) <= 0 { @first } else { @second }
 }
 
-fn Split.better_off(self) -> Chance {
+pub fn Split.better_off(self) -> Chance {
   claim result == @first or result == @second
   claim if @counts_like(self) { result.ways.value() == @more_ways() }
 

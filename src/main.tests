@@ -147,6 +147,25 @@ test "the report matches that list when every call is in doubt" with scenarios {
   with_tool(() => expect_same_as_model(Request { ..request, is_exact: each(false, true) }))
 }
 
+// As they come, a call in every quarter hour leaves no rest at all, and any rounds prevent that.
+// Its chance is drawn to fall on either side of 1/10,000.
+test "the row that's nearly as fair matches that list" (seed: u64) with scenarios {
+  set_time_limit(120s)
+  var rng = random.new(seed)
+  size = 9 + rng.below(3)
+  ward = ward_of(size, _ => (0, [1, 1, 1, 1, 1, 2][rng.below(6)]))
+  request = Request {
+    start: 0,
+    ward: Ward { ..ward, handover_minutes: 1 },
+    goal: 1,
+    limit: 180,
+    every: List.filled_by(2, _ => 1 + rng.below(4)),
+    handovers: [[size - 1]],
+  }
+
+  with_tool(() => expect_same_as_model(request))
+}
+
 test "the report matches that list for a whole day, which ends when it starts" with scenarios {
   set_time_limit(120s)
   ward = ward_of(
@@ -834,6 +853,7 @@ test "the README's night can have four quiet hours" with scenarios {
 
     Fairest: hand over at 02:45, with routine calls in rounds every 1h.
     The worse-off physician's chance is 97.94%.
+    Nearly as fair, with a shorter hold: hand over at 02:45, with routine calls as they come.
 
     Chance of 4h by handover time, with routine calls in rounds every 1h
 

@@ -221,6 +221,19 @@ fn Request.fairest(self, choices: [Choice]) -> Choice {
   }) else panic("every night has a handover")
 }
 
+// Of the other plans' fairest choices, the one that's nearly as fair with the shortest hold.
+fn Request.nearly_as_fair(self, choices: [Choice], best: Choice) -> Choice? {
+  wanted = [best.first.at_least(@goal), best.second.at_least(@goal)].sorted()
+  rows = choices.chunks_by(choice => choice.plan).map(row => @fairest(row))
+  close = rows.filter(row => {
+    given = [row.first.at_least(@goal), row.second.at_least(@goal)].sorted()
+    largest_loss = max(wanted[0] - given[0], wanted[1] - given[1])
+    row.held < best.held and not (largest_loss * 10_000 >= best.first.out_of)
+  })
+
+  close.min_by(row => (row.held, row.plan))
+}
+
 fn Request.show(self, odds: Odds, ways: Int) -> Text {
   if @is_exact { odds.fraction(ways) } else { odds.percentage(ways) }
 }
@@ -304,6 +317,13 @@ pub fn Request.report(self) -> List<List<Text>> {
     [],
     ["Fairest: hand over at {time}, with routine calls {name}."],
     ["The worse-off physician's chance is {worse_off}."],
+  ])
+  if @nearly_as_fair(choices, best) is some(other) {
+    advice = "hand over at {@time(other.handover)}, with routine calls {plans[other.plan].name}"
+    lines.push(["Nearly as fair, with a shorter hold: {advice}."])
+  }
+
+  lines.append([
     [],
     ["Chance of {goal} by handover time, with routine calls {name}"],
     [],

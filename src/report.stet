@@ -59,13 +59,19 @@ pub fn write(asked: Question, style: Style) -> Text {
 
   findings = asked.search.map(wanted => search.run(asked, wanted))
   question = findings?.added_to(asked) else asked
-  Advice { comparisons, best } = advice.advise(question)
+  Advice { comparisons, best, alternative } = advice.advise(question)
   plan = question.plans[best]
 
   var sections: List<Text> = [summary(question, comparisons, style)]
   if findings is some(found) { sections.push(winners(found)) }
+
+  var advised = verdict(question, plan, comparisons[best].fairest, style)
+  if alternative is some(row) {
+    advised.add(nearly_as_fair(question, question.plans[row], comparisons[row].fairest))
+  }
+
   sections.append([
-    verdict(question, plan, comparisons[best].fairest, style),
+    advised,
     handover_times(question, plan, comparisons[best], style),
     longest_rests(question, plan, comparisons[best].fairest, style),
   ])
@@ -122,6 +128,11 @@ fn verdict(question: Question, plan: NamedPlan, fairest: Split, style: Style) ->
     The worse-off physician's chance is {style.show(fairest.worse_off())}.
 
     """
+}
+
+fn nearly_as_fair(question: Question, plan: NamedPlan, fairest: Split) -> Text {
+  time = question.night.time_at(fairest.handover)
+  "Nearly as fair, with a shorter hold: hand over at {time}, with routine calls {plan.name}.\n"
 }
 
 fn handover_times(

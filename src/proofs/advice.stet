@@ -5,6 +5,7 @@ spec fn Row.standing(self) -> Standing {
   Standing {
     worse_off: @split.fewer_ways(),
     better_off: @split.more_ways(),
+    out_of: @split.first.out_of.value(),
     minutes_held: @hold.minutes.value(),
   }
 }
