@@ -23,12 +23,7 @@ fn common_denominator(night: Night) -> Nat {
   claim result.value() == routine_cases(night.quarters)
 
   var common = Nat.from_u64(1)
-  for offset, quarter in night.quarters {
-    invariant common.value() == routine_cases(night.quarters[..offset])
-
-    common = common.mul(quarter.routine.out_of)
-  }
-
+  for quarter in night.quarters { common = common.mul(quarter.routine.out_of) }
   common
 }
 

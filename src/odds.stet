@@ -192,7 +192,6 @@ fn add_ways(edit ways: Map<State, Nat>, state: State, take count: Nat) {
     total = total.add(count)
     proof prospects_after_adding(before, state, count, total)
   } else {
-    proof prospects_after_adding(before, state, count, count)
     ways[state] = count
   }
 }

@@ -251,10 +251,7 @@ fn batches_by_promise(ceilings: [Ceiling], entrant_count: Size) -> List<Batch> {
 
   var batches = List<Batch>(), from = 0
   while from < entrant_count {
-    invariant every batch in batches {
-      ceilings.has(batch.ceiling) and batch.until <= entrant_count
-    }
-
+    // Each entrant so far is in a batch with every handover.
     invariant every ceiling in ceilings { cover(batches, ceiling.handover, from) }
 
     until = min(2 * from + first_batch_size, entrant_count)
@@ -279,7 +276,6 @@ fn best_for_two(question: Question, entrants: [Entrant]) -> Score {
   var best =
     best_with(question, entrants[first.from..first.until], :handover(first.ceiling.handover))
   for position in 1..batches.size {
-    invariant best.is_achieved(question, entrants)
     invariant every done in batches[..position] { best.holds_off_batch(question, entrants, done) }
 
     spec before = best

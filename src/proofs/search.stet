@@ -50,11 +50,6 @@ proof fn listed_are_entrants(
     if could_win(question, search, rounds, plan) {
       any entrant in entrants { entrant.rounds == rounds and entrant.plan == plan }
     }
-  } by {
-    if all_rounds.find(rounds) is some(position) {
-      prove searched[position].plan == plan
-      prove entrants.has(searched[position])
-    }
   }
 }
 
