@@ -152,6 +152,12 @@ The odds are exact for this picture of a night:
 - A round wakes the physician on duty only if a call is held for it. Calls that are still held when
   the night ends are put through then.
 
+**The odds can be too hopeful.** The file can't say when in its quarter hour a call comes, and one
+that comes later than the start keeps the physician up later. On the example,
+`--limit 180 --every 120` gives the first physician 97.93%, or 97.61% as they come. In a simulation
+where calls come at any moment, those are about 95.9% and 93.2%. Adding 15 minutes to `--settle`
+gives a cautious figure: with `--settle 30` and the same handover, they're 95.93% and 87.84%.
+
 NOTES.md has the finer rules.
 
 ## What's proved, and what's tested
