@@ -126,19 +126,33 @@ measured on four cores, and some runs took twice as long:
 
 | Night | Options | Plans | Time |
 |-|-|-:|-:|
-| The example | `--limit 180 --goal 300 --search 3` | 844 | 0.3 s |
-| The example | `--limit 180 --goal 60 --search 3` | 844 | 1.3 s |
-| The example | `--limit 480 --goal 300 --search 3` | 4,991 | 1.6 s |
-| The example | `--limit 180 --goal 300 --search 4` | 13,279 | 3.3 s |
-| The example | `--limit 180 --goal 60 --search 4` | 13,279 | 25 s |
-| A whole day | `--limit 720 --goal 720 --search 2` | 1,223 | 42 s |
-| A whole day | `--limit 525 --goal 720 --search 3 --handovers 12:00` | 15,390 | 5 min |
-| A whole day | `--limit 1440 --goal 720 --search 95 --handovers 12:00 --quiet 01:45-22:15` | 16,383 | 7 min |
+| The example | `--limit 180 --goal 300 --search 3` | 844 | 0.2 s |
+| The example | `--limit 180 --goal 60 --search 3` | 844 | 0.2 s |
+| The example | `--limit 480 --goal 300 --search 3` | 4,991 | 1.2 s |
+| The example | `--limit 180 --goal 300 --search 4` | 13,279 | 2.6 s |
+| The example | `--limit 180 --goal 60 --search 4` | 13,279 | 2.9 s |
+| 19:00 to 07:00 | `--urgent 23 --routine 7 --settle 12 --limit 360 --search 3` | 9,454 | 15 s |
+| 16:00 to 08:00 | `--limit 360 --search 3` | 5,930 | 9 s |
+| 08:00 to 08:00 | `--limit 720 --search 2` | 1,223 | 10 s |
+| 08:00 to 08:00 | `--limit 525 --search 3` | 15,390 | 90 s |
+| An uneven day | `--limit 720 --goal 720 --search 2` | 1,223 | 35 s |
+| An uneven day | `--limit 525 --goal 720 --search 3 --handovers 12:00` | 15,390 | 5 min |
+| An uneven day | `--limit 1440 --goal 720 --search 95 --handovers 12:00 --quiet 01:45-22:15` | 16,383 | 10 min |
 
-The whole day is the one in test/largest.sh, with its handling times, and the last two searches used
-110 MB. A handover time is skipped if urgent calls alone would make it worse than the best found so
-far. Fewer can be skipped when the goal is easy to meet, and then a whole day could take hours. Use
-`--handovers` to try fewer.
+The nights that are given by their times have 4% urgent and 15% routine throughout, and the
+example's handling times unless others are shown. The uneven day is the whole day in
+test/largest.sh, with its handling times, and the last two searches used 110 MB.
+
+A plan is only tried with a handover if it could win with the rest that urgent calls alone would
+leave. So the searches above that take 9 to 15 s take about as long as with only the winning
+handover. These searches are still slow:
+
+- Thousands of plans on a long shift take minutes, even with one handover, since every plan is
+  tried for one physician. Long limits, chances with many digits, and handling times that aren't
+  multiples of five minutes all add to that. Use a smaller `--search`, or `--keep`.
+- If routine calls cost sleep under every plan, or under all those with short holds, those plans are
+  tried with each handover that urgent calls alone don't rule out. That can take many times as long.
+  Use `--handovers` to try fewer.
 
 ## What it assumes
 The odds are exact for this picture of a night:
