@@ -211,7 +211,13 @@ Proved, for every night and all options:
   chosen one.
 - The "Fairest:" line is written from a plan and a time that were compared, and no other pair of
   them is better for the worse-off physician.
+- Of the rows that tie for that physician, it names one that's best for the other, then one with the
+  shortest hold, and then the first. So no row with the same two chances has a shorter hold.
+- A row is chosen as "Nearly as fair" just if one qualifies, and it's the one with the shortest
+  hold, and then the first.
 - Each average hold is exact before it's rounded, and none exceeds `--limit`.
+- Each row's calls left at the end are exact before they're rounded. However the night goes, they
+  count just the calls that are still held when it ends.
 - "Plans searched" counts each plan that keeps `--limit`, COUNT, `--keep` and `--quiet` once, and no
   other.
 - Each winner is one of those plans, and keeps `--max-average`. No other such plan is better by that
@@ -223,8 +229,10 @@ Only tested:
 
 - That a search is refused just when no plan could win or there are over 20,000, and promptly.
 - Reading the file and the options, and printing the report once it's written.
-- Which handover, and which row for "Fairest:", is chosen when several tie for the worse-off
-  physician.
+- Which of a plan's handovers is chosen when several tie for the worse-off physician. That choice
+  sets the other physician's chance in its row, which "Fairest:" and "Nearly as fair" then go by.
+- How long a search takes. test/easy_goals.sh checks searches with many ties, and
+  slow/long_shifts.sh, which is run by hand, checks three long shifts.
 - Writing the report: its wording and order, which figure goes in which place, reducing fractions
   and rounding. That includes asking for the right two physicians' odds in the last table, not
   repeating a winner's row, and showing a hold of zero where no routine call is possible.
