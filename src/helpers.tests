@@ -6,10 +6,10 @@ import ./switchboard { Plan }
 
 pub fn at(text: Str) -> Time { Time.read(text) else panic("{text} is a time") }
 
-// A night from 23:00, with the urgent and routine chances for each quarter hour, as in "0,1/2".
-pub fn night_csv(chances: [Text]) -> Text {
+// A night's file, from the urgent and routine chances for each quarter hour, as in "0,1/2".
+pub fn night_csv(chances: [Text], start: Str = "23:00") -> Text {
   var text = "time,urgent,routine\n"
-  for offset, both in chances { text.add("{at("23:00").plus_quarters(offset)},{both}\n") }
+  for offset, both in chances { text.add("{at(start).plus_quarters(offset)},{both}\n") }
   text
 }
 

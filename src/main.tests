@@ -1,7 +1,7 @@
 // These tests run the real main on a simulated machine.
 import random
 import server/scenarios { CommandResult, run_command, start_command }
-import ./helpers { at, night_csv, repeated }
+import ./helpers { night_csv, repeated }
 import ./model { Quarter, Thirds, Ward }
 import ./model_command { Request }
 
@@ -441,53 +441,25 @@ fn expect_report(options: Str, forecast: Str, name: Str) {
   })
 }
 
-const two_hours = """
-  time,urgent,routine
-  23:15,10%,50%
-  23:30,0%,40%
-  23:45,0%,0%
-  00:00,0%,10%
-  00:15,10%,0%
-  00:30,0%,20%
-  00:45,0%,0%
-  01:00,0%,50%
-
-  """
+fn two_hours() -> Text {
+  night_csv(["10%,50%", "0,40%", "0,0", "0,10%", "10%,0", "0,20%", "0,0", "0,50%"], start: "23:15")
+}
 
 test "a hold lasts until the round, and is weighted by the routine chances" with scenarios {
-  forecast = """
-    time,urgent,routine
-    02:00,0%,75%
-    02:15,10%,0%
-    02:30,0%,25%
-    02:45,0%,0%
-
-    """
-
+  forecast = night_csv(["0,75%", "10%,0", "0,25%", "0,0"], start: "02:00")
   options =
-    "--urgent 10 --routine 5 --settle 5 --limit 60 --goal 30 --every 30" + " --rounds 02:15,02:45"
+    "--urgent 10 --routine 5 --settle 5 --limit 60 --goal 30 --every 30 --rounds 02:15,02:45"
   expect_report(options, forecast, "average_hold")
 }
 
 test "two physicians and one may have different winners" with scenarios {
   options = "--urgent 20 --routine 5 --settle 10 --limit 60 --goal 75 --search 2"
-  expect_report(options, two_hours, "different_winners")
+  expect_report(options, two_hours(), "different_winners")
 }
 
 test "a tie goes to the shorter hold, and a double winner has one row" with scenarios {
-  forecast = """
-    time,urgent,routine
-    01:00,0%,100%
-    01:15,0%,0%
-    01:30,0%,0%
-    01:45,0%,0%
-    02:00,0%,0%
-    02:15,0%,0%
-    02:30,0%,100%
-    02:45,0%,0%
-
-    """
-
+  forecast =
+    night_csv(["0,100%", "0,0", "0,0", "0,0", "0,0", "0,0", "0,100%", "0,0"], start: "01:00")
   options = "--urgent 20 --routine 5 --settle 5 --limit 90 --goal 45 --every 90 --handovers 02:00"
     + " --search 3"
   expect_report(options, forecast, "double_winner")
@@ -496,7 +468,7 @@ test "a tie goes to the shorter hold, and a double winner has one row" with scen
 test "a search keeps --keep and --max-average, with exact figures" with scenarios {
   options = "--urgent 20 --routine 5 --settle 10 --limit 75 --goal 60 --briefing 5"
     + " --handovers 23:45,00:15,00:45 --search 3 --keep 00:15 --max-average 25 --exact"
-  expect_report(options, two_hours, "keep_and_max_average")
+  expect_report(options, two_hours(), "keep_and_max_average")
 }
 
 test "three rounds are found for the README's night, and a winner's row isn't repeated"
@@ -513,7 +485,7 @@ test "searches that can't be made are refused, with no report" with scenarios {
     for (forecast, options, complaint) in [
       (ward[..], "--urgent 30 --settle 15 --limit 120 --search 3 --keep 00:00", "no plan"),
       (ward[..], "--urgent 30 --settle 15 --limit 180 --search 95", "too many"),
-      (two_hours, "--urgent 20 --settle 10 --limit 60 --keep 00:15", "--search"),
+      (two_hours()[..], "--urgent 20 --settle 10 --limit 60 --keep 00:15", "--search"),
     ] {
       result = run_command("- --routine 5 {options}", input: forecast)
       expect result.exit_code == 2 and result.stdout == "" and result.stderr.contains(complaint)
@@ -523,23 +495,12 @@ test "searches that can't be made are refused, with no report" with scenarios {
 
 test "calls that come in the quiet hours are held until they end" with scenarios {
   options = "--urgent 20 --routine 5 --settle 10 --limit 120 --goal 60 --quiet 23:30-00:45"
-  expect_report(options, two_hours, "quiet_as_they_come")
+  expect_report(options, two_hours(), "quiet_as_they_come")
 }
 
 test "rounds inside the quiet hours are put off, and make one round" with scenarios {
-  forecast = """
-    time,urgent,routine
-    01:00,0%,50%
-    01:15,10%,50%
-    01:30,0%,50%
-    01:45,0%,0%
-    02:00,0%,50%
-    02:15,0%,0%
-    02:30,0%,50%
-    02:45,0%,0%
-
-    """
-
+  forecast =
+    night_csv(["0,50%", "10%,50%", "0,50%", "0,0", "0,50%", "0,0", "0,50%", "0,0"], start: "01:00")
   options = "--urgent 20 --routine 5 --settle 5 --limit 120 --goal 45 --briefing 5 --every 15"
     + " --every 30 --rounds 01:30,02:15 --handovers 01:45,02:15 --quiet 01:30-02:15 --exact"
   expect_report(options, forecast, "quiet_rounds_put_off")
@@ -548,7 +509,7 @@ test "rounds inside the quiet hours are put off, and make one round" with scenar
 test "a search counts only the plans with no round inside the quiet hours" with scenarios {
   options = "--urgent 20 --routine 5 --settle 10 --limit 90 --goal 60 --handovers 00:00,00:15"
     + " --search 2 --quiet 00:00-00:45"
-  expect_report(options, two_hours, "quiet_search")
+  expect_report(options, two_hours(), "quiet_search")
 }
 
 test "the README's night can have four quiet hours" with scenarios {
@@ -559,22 +520,15 @@ test "the README's night can have four quiet hours" with scenarios {
 }
 
 test "quiet hours can last until a whole day's end" with scenarios {
-  var forecast = "time,urgent,routine\n"
-  for offset in 0..96 {
-    time = "{at("08:00").plus_quarters(offset)}"
-    chances = match time {
-      "10:00" | "06:00" => "0%,50%"
-      "23:00" => "10%,0%"
-      "07:00" => "0%,25%"
-      else => "0%,0%"
-    }
-
-    forecast.add("{time},{chances}\n")
-  }
+  var chances = repeated(96, "0,0")
+  chances[8] = "0,50%"   // 10:00
+  chances[60] = "10%,0"  // 23:00
+  chances[88] = "0,50%"  // 06:00
+  chances[92] = "0,25%"  // 07:00
 
   options = "--urgent 20 --routine 5 --settle 10 --limit 480 --goal 720 --every 120"
     + " --handovers 20:00 --quiet 05:00-08:00"
-  expect_report(options, forecast, "quiet_until_days_end")
+  expect_report(options, night_csv(chances, start: "08:00"), "quiet_until_days_end")
 }
 
 test "times that clash with the quiet hours are refused, with no report" with scenarios {
@@ -585,7 +539,7 @@ test "times that clash with the quiet hours are refused, with no report" with sc
       "--quiet 00:45-23:30",
     ] {
       command = "- --urgent 20 --routine 5 --settle 10 --limit 120 {options}"
-      result = run_command(command, input: two_hours)
+      result = run_command(command, input: two_hours())
       expect result.exit_code == 2 and result.stdout == "" and result.stderr.contains("--quiet")
     }
   })
@@ -618,83 +572,41 @@ test "a gain too small to print still wins, and the row without it is pointed ou
 }
 
 test "of the rows that are nearly as fair, the one with the shortest hold is named" with scenarios {
-  forecast = """
-    time,urgent,routine
-    01:00,0%,0%
-    01:15,0%,0.003%
-    01:30,0%,0.005%
-    01:45,0%,50%
-    02:00,0%,0%
-    02:15,0%,0%
-    02:30,0%,0%
-    02:45,0%,25%
-
-    """
-
+  forecast = night_csv(
+    ["0,0", "0,0.003%", "0,0.005%", "0,50%", "0,0", "0,0", "0,0", "0,25%"],
+    start: "01:00",
+  )
   options = "--urgent 20 --routine 25 --settle 10 --limit 120 --goal 60 --every 30 --every 60"
     + " --every 15 --handovers 02:00"
   expect_report(options, forecast, "nearly_fair_shortest_hold")
 }
 
 test "a row that's just 1/10,000 worse isn't nearly as fair" with scenarios {
-  forecast = """
-    time,urgent,routine
-    01:00,0%,0%
-    01:15,0%,0%
-    01:30,0%,0%
-    01:45,0%,0.01%
-    02:00,0%,0%
-    02:15,0%,0%
-    02:30,0%,0%
-    02:45,0%,0%
-
-    """
-
+  forecast = night_csv(["0,0", "0,0", "0,0", "0,0.01%", "0,0", "0,0", "0,0", "0,0"], start: "01:00")
   options =
-    "--urgent 20 --routine 25 --settle 10 --limit 120 --goal 60 --every 60" + " --handovers 02:00"
+    "--urgent 20 --routine 25 --settle 10 --limit 120 --goal 60 --every 60 --handovers 02:00"
   expect_report(options, forecast, "nearly_fair_just_missed")
 }
 
 test "a row that's much worse for the better-off physician isn't nearly as fair" with scenarios {
-  forecast = """
-    time,urgent,routine
-    01:00,0%,0%
-    01:15,0%,0%
-    01:30,0%,20%
-    01:45,50%,0%
-    02:00,0%,0%
-    02:15,0%,0%
-    02:30,0%,0%
-    02:45,0%,0%
-
-    """
-
+  forecast = night_csv(["0,0", "0,0", "0,20%", "50%,0", "0,0", "0,0", "0,0", "0,0"], start: "01:00")
   options =
-    "--urgent 20 --routine 25 --settle 10 --limit 120 --goal 60 --every 60" + " --handovers 01:45"
+    "--urgent 20 --routine 25 --settle 10 --limit 120 --goal 60 --every 60 --handovers 01:45"
   expect_report(options, forecast, "nearly_fair_better_off_loses")
 }
 
 test "a single early round shows the calls that it leaves" with scenarios {
   set_time_limit(120s)
   options =
-    "--urgent 30 --routine 5 --settle 15 --limit 480 --search 1" + " --handovers 02:30,02:45,03:00"
+    "--urgent 30 --routine 5 --settle 15 --limit 480 --search 1 --handovers 02:30,02:45,03:00"
   expect_report(options, example_night.utf8_lossy(), "ward_one_early_round")
 }
 
 test "calls count as left if quiet hours or a round hold them until the end" with scenarios {
-  forecast = """
-    time,urgent,routine
-    01:00,0%,50%
-    01:15,10%,0%
-    01:30,0%,20%
-    01:45,0%,0%
-    02:00,0%,10%
-    02:15,0%,40%
-    02:30,0%,0%
-    02:45,10%,25%
-
-    """
-
+  forecast = night_csv(
+    ["0,50%", "10%,0", "0,20%", "0,0", "0,10%", "0,40%", "0,0", "10%,25%"],
+    start: "01:00",
+  )
   options = "--urgent 20 --routine 25 --settle 10 --limit 120 --goal 60 --every 45"
     + " --rounds 01:15,03:00 --quiet 02:15-03:00 --handovers 01:45,02:00 --exact"
   expect_report(options, forecast, "calls_left_at_end")
@@ -702,27 +614,7 @@ test "calls count as left if quiet hours or a round hold them until the end" wit
 
 test "a search in which many handovers tie finds the shortest hold" with scenarios {
   set_time_limit(120s)
-  forecast = """
-    time,urgent,routine
-    19:00,4%,15%
-    19:15,4%,15%
-    19:30,4%,15%
-    19:45,4%,15%
-    20:00,4%,15%
-    20:15,4%,15%
-    20:30,4%,15%
-    20:45,4%,15%
-    21:00,4%,15%
-    21:15,4%,15%
-    21:30,4%,15%
-    21:45,4%,15%
-    22:00,4%,15%
-    22:15,4%,15%
-    22:30,4%,15%
-    22:45,4%,15%
-
-    """
-
+  forecast = night_csv(repeated(16, "4%,15%"), start: "19:00")
   options = "--urgent 11 --routine 3 --settle 7 --limit 120 --goal 60 --search 3"
   expect_report(options, forecast, "many_handovers_tie")
 }
