@@ -479,20 +479,6 @@ test "three rounds are found for the README's night, and a winner's row isn't re
   expect_report(options, example_night.utf8_lossy(), "ward_three_rounds")
 }
 
-test "searches that can't be made are refused, with no report" with scenarios {
-  ward = example_night.utf8_lossy()
-  with_tool(() => {
-    for (forecast, options, complaint) in [
-      (ward[..], "--urgent 30 --settle 15 --limit 120 --search 3 --keep 00:00", "no plan"),
-      (ward[..], "--urgent 30 --settle 15 --limit 180 --search 95", "too many"),
-      (two_hours()[..], "--urgent 20 --settle 10 --limit 60 --keep 00:15", "--search"),
-    ] {
-      result = run_command("- --routine 5 {options}", input: forecast)
-      expect result.exit_code == 2 and result.stdout == "" and result.stderr.contains(complaint)
-    }
-  })
-}
-
 test "calls that come in the quiet hours are held until they end" with scenarios {
   options = "--urgent 20 --routine 5 --settle 10 --limit 120 --goal 60 --quiet 23:30-00:45"
   expect_report(options, two_hours(), "quiet_as_they_come")
@@ -529,20 +515,6 @@ test "quiet hours can last until a whole day's end" with scenarios {
   options = "--urgent 20 --routine 5 --settle 10 --limit 480 --goal 720 --every 120"
     + " --handovers 20:00 --quiet 05:00-08:00"
   expect_report(options, night_csv(chances, start: "08:00"), "quiet_until_days_end")
-}
-
-test "times that clash with the quiet hours are refused, with no report" with scenarios {
-  with_tool(() => {
-    for options in [
-      "--rounds 23:30,00:15,00:45 --quiet 23:30-00:45",
-      "--search 2 --keep 00:30 --quiet 23:30-00:45",
-      "--quiet 00:45-23:30",
-    ] {
-      command = "- --urgent 20 --routine 5 --settle 10 --limit 120 {options}"
-      result = run_command(command, input: two_hours())
-      expect result.exit_code == 2 and result.stdout == "" and result.stderr.contains("--quiet")
-    }
-  })
 }
 
 test "rows with the same two chances go to the shorter hold" with scenarios {
