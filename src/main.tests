@@ -1,6 +1,6 @@
 // How main reads its input and ends. The rest of the command's tests are in command/, by subject.
 import server/scenarios { run_command, start_command }
-import ./command/harness { short_night, with_tool }
+import ./command/harness { expect_report, short_night, with_tool }
 import ./helpers { night_csv, repeated }
 
 // Runs the scene on a simulated machine that has these files. Only this module can name main.
@@ -14,6 +14,13 @@ test "the forecast can come from standard input" with scenarios {
     output = run_command(options, input: night_csv(repeated(16, "0,0"))).stdout
     expect output.contains("The worse-off physician's chance is 100.00%.")
   })
+}
+
+test "a spreadsheet's export is read, however it spells its times and chances" with scenarios {
+  exported = "\u{feff}routine,note,time,urgent\r\n1/4,ward A,0:45,0.1\r\n.5,,1:00:00,0\r\n"
+    + "0,,1:15,12.5%\r\n20%,,1:30,0\r\n1,,1:45,1/20\r\n"
+  options = "--urgent 10 --routine 5 --settle 5 --limit 50 --goal 30 --briefing 5"
+  expect_report(options, exported, "spreadsheet_export")
 }
 
 test "a reader that goes away ends the tool with 141" with scenarios {

@@ -57,6 +57,13 @@ test "every length of time may be a whole day" with scenarios {
   })
 }
 
+test "a night may start at any minute, and a goal that's longer than it is never met"
+    with scenarios {
+  forecast = night_csv(["10%,50%", "0,0", "0,20%", "0,0", "10%,0"], start: "23:10")
+  options = "--urgent 10 --routine 5 --settle 5 --limit 14 --goal 90"
+  expect_report(options, forecast, "goal_longer_than_night")
+}
+
 test "a hold lasts until the round, and is weighted by the routine chances" with scenarios {
   forecast = night_csv(["0,75%", "10%,0", "0,25%", "0,0"], start: "02:00")
   options =

@@ -1,7 +1,7 @@
 // Which rows the report names as "Fairest:" and as "Nearly as fair".
 import server/scenarios { run_command }
 import ../helpers { night_csv }
-import ./harness { example_night, expect_report, with_tool }
+import ./harness { example_night, expect_report, ninety_minutes, with_tool }
 
 test "rows with the same two chances go to the shorter hold" with scenarios {
   set_time_limit(120s)
@@ -13,6 +13,12 @@ test "rows with the same two chances go to the shorter hold" with scenarios {
         .first_where(line => line.starts_with("Fairest:"))
       == "Fairest: hand over at 02:30, with routine calls in rounds at 01:00,04:00,05:45."
   })
+}
+
+test "two rows tie if they have the same two chances, whichever physician has which"
+    with scenarios {
+  options = "--urgent 10 --routine 5 --settle 5 --limit 90 --goal 60 --every 45 --every 15"
+  expect_report(options, ninety_minutes(), "chances_swapped")
 }
 
 test "a search's winner is fairest if it ties with given rounds and holds calls for less"

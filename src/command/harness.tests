@@ -17,6 +17,10 @@ pub fn two_hours() -> Text {
   night_csv(["10%,50%", "0,40%", "0,0", "0,10%", "10%,0", "0,20%", "0,0", "0,50%"], start: "23:15")
 }
 
+pub fn ninety_minutes() -> Text {
+  night_csv(["0,0", "50%,20%", "50%,50%", "0,50%", "0,0", "20%,50%"], start: "01:00")
+}
+
 const ward_csv: [u8] = embed "../../examples/ward.csv"
 
 pub fn example_night() -> Text { ward_csv.utf8_lossy() }

@@ -1,7 +1,7 @@
 // Each file, option, search and set of quiet hours that's refused, with its message and exit code.
 import server/scenarios { run_command }
 import ../helpers { night_csv, repeated }
-import ./harness { refusal, short_night, with_tool }
+import ./harness { ninety_minutes, refusal, short_night, with_tool }
 
 test "a bad or missing file is refused" with scenarios {
   with_tool(() => {
@@ -155,5 +155,24 @@ test "a search that the quiet hours leave no plan is refused" with scenarios {
       2,
       "no plan fits --search 1, since it takes 2 rounds to keep --limit 60, with none inside --quiet",
     )
+  })
+}
+
+test "a missing row, a long last stretch and long quiet hours are each named in the refusal"
+    with scenarios {
+  with_tool(() => {
+    options = "- --urgent 10 --routine 5 --settle 5"
+    with_gap = ninety_minutes().replace("01:30,50%,50%\n", "")
+    expect run_command("{options} --limit 90", input: with_gap)
+      == refusal(1, "-: expected a row for 01:30, but found 01:45")
+    expect run_command("{options} --limit 59 --rounds 01:30", input: ninety_minutes()) == refusal(
+      2,
+      "routine calls in rounds at 01:30 could wait from 01:30 to 02:30, but the limit is 59m",
+    )
+    expect run_command("{options} --limit 44 --quiet 01:15-02:00", input: ninety_minutes())
+      == refusal(
+        2,
+        "no plan keeps --limit 44, since --quiet 01:15-02:00 may hold a call for 45 minutes",
+      )
   })
 }

@@ -1,7 +1,7 @@
 // What --search finds. Searches with --quiet are in quiet_hours.tests.
 import server/scenarios
 import ../helpers { night_csv, repeated }
-import ./harness { example_night, expect_report, two_hours }
+import ./harness { example_night, expect_report, ninety_minutes, two_hours }
 
 test "two physicians and one may have different winners" with scenarios {
   options = "--urgent 20 --routine 5 --settle 10 --limit 60 --goal 75 --search 2"
@@ -23,6 +23,12 @@ test "a search in which many handovers tie finds the shortest hold" with scenari
   expect_report(options, forecast, "many_handovers_tie")
 }
 
+test "where no routine call is possible, the fewest and earliest rounds win" with scenarios {
+  forecast = night_csv(["10%,0", "0,0", "50%,0", "0,0", "0,0", "20%,0"], start: "01:00")
+  options = "--urgent 10 --routine 5 --settle 5 --limit 60 --goal 45 --search 3 --exact"
+  expect_report(options, forecast, "search_without_routine_calls")
+}
+
 test "a search keeps --keep and --max-average, with exact figures" with scenarios {
   options = "--urgent 20 --routine 5 --settle 10 --limit 75 --goal 60 --briefing 5"
     + " --handovers 23:45,00:15,00:45 --search 3 --keep 00:15 --max-average 25 --exact"
@@ -35,4 +41,10 @@ test "three rounds are found for the README's night, and a winner's row isn't re
   options = "--urgent 30 --routine 5 --settle 15 --limit 180 --goal 300"
     + " --rounds 00:30,01:30,04:00 --handovers 02:15,02:30,02:45 --search 3"
   expect_report(options, example_night(), "ward_three_rounds")
+}
+
+test "a winner gets its own row if its rounds were given in another order" with scenarios {
+  options = "--urgent 10 --routine 5 --settle 5 --limit 45 --goal 60 --rounds 02:00,01:30"
+    + " --search 2 --keep 01:30,02:00"
+  expect_report(options, ninety_minutes(), "rounds_in_another_order")
 }
