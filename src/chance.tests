@@ -1,4 +1,4 @@
-import ./model { Odds }
+import ./model
 
 fn read(text: Str) -> Chance { parse(text) else panic("{text} is a chance") }
 
@@ -7,11 +7,6 @@ test "a decimal, a percentage and a fraction are read exactly" {
   expect read(each("0", "0.0", "0%", "0/7")).fraction() == "0"
   expect read(each("1", "1.000", "100%", "7/7")).fraction() == "1"
   expect read("0.33333333333333333333").fraction() == "33333333333333333333/100000000000000000000"
-}
-
-fn reduced(ways: Int, out_of: Int) -> Text {
-  common = ways.gcd(out_of)
-  if common == out_of { "{ways / common}" } else { "{ways / common}/{out_of / common}" }
 }
 
 type Millionths = Int where 0 <= it <= 1_000_000
@@ -23,7 +18,7 @@ test "any chance is read exactly, in each way of writing it" (millionths: Millio
     "{millionths / 10_000}.{(millionths % 10_000).zero_pad(4)}{padding}%",
     "{millionths}{padding}/1000000{padding}",
   ] {
-    expect read(text).fraction() == reduced(millionths, 1_000_000)
+    expect read(text).fraction() == model.fraction(millionths, 1_000_000)
   }
 }
 
@@ -60,8 +55,8 @@ test "a chance is shown the same, however large its terms" (for_it: u16, against
     out_of: Nat.from_u64(u64(out_of)).mul(scale),
   }
 
-  expect large.fraction() == reduced(ways, out_of)
-  expect large.percentage() == Odds { ways_by_quarters: [], out_of }.percentage(ways)
+  expect large.fraction() == model.fraction(ways, out_of)
+  expect large.percentage() == model.percentage(ways, out_of)
 }
 
 test "chances compare by their value" {

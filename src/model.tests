@@ -56,22 +56,29 @@ pub data Odds { ways_by_quarters: List<Int>, out_of: Int }
 
 pub fn Odds.at_least(self, quarters: Int) -> Int { @ways_by_quarters[quarters..].sum() }
 
-pub fn Odds.chance_of_at_least(self, quarters: Int) -> Text { @fraction(@at_least(quarters)) }
+pub fn Odds.chance_of_at_least(self, quarters: Int) -> Text {
+  fraction(@at_least(quarters), @out_of)
+}
 
 pub fn Odds.chance_of_exactly(self, quarters: Int) -> Text {
-  @fraction(@ways_by_quarters[quarters])
+  fraction(@ways_by_quarters[quarters], @out_of)
 }
 
-pub fn Odds.fraction(self, ways: Int) -> Text {
-  common = ways.gcd(@out_of)
-  if common == @out_of { "{ways / common}" } else { "{ways / common}/{@out_of / common}" }
+pub fn fraction(count: Int, out_of: Int) -> Text {
+  common = count.gcd(out_of)
+  if common == out_of { "{count / common}" } else { "{count / common}/{out_of / common}" }
 }
 
-pub fn Odds.percentage(self, ways: Int) -> Text {
-  hundredths = (ways * 20_000 + @out_of) / (2 * @out_of)
+pub fn percentage(ways: Int, out_of: Int) -> Text {
+  hundredths = (ways * 20_000 + out_of) / (2 * out_of)
   if hundredths == 0 and ways > 0 { return "<0.01%" }
-  if hundredths == 10_000 and ways < @out_of { return ">99.99%" }
+  if hundredths == 10_000 and ways < out_of { return ">99.99%" }
   "{hundredths / 100}.{(hundredths % 100).zero_pad(2)}%"
+}
+
+pub fn one_decimal(count: Int, out_of: Int) -> Text {
+  tenths = (20 * count + out_of) / (2 * out_of)
+  "{tenths / 10}.{tenths % 10}"
 }
 
 data Call { minute: Int, is_urgent: Bool }

@@ -1,7 +1,7 @@
 // A model of the whole command, from its options to its report, by the rules in README.md and
 // NOTES.md. Like the model of a night that it builds on, it calls none of the program's code.
 import random { Rng }
-import ./model { Odds, Quarter, Ward }
+import ./model { Odds, Quarter, Ward, fraction, one_decimal, percentage }
 
 // `start` is in minutes since midnight, and `limit` in minutes. Other times and lengths are in
 // quarter hours. The lists have an item for each time that their option is given.
@@ -235,7 +235,7 @@ fn Request.nearly_as_fair(self, choices: [Choice], best: Choice) -> Choice? {
 }
 
 fn Request.show(self, odds: Odds, ways: Int) -> Text {
-  if @is_exact { odds.fraction(ways) } else { odds.percentage(ways) }
+  if @is_exact { fraction(ways, odds.out_of) } else { percentage(ways, odds.out_of) }
 }
 
 fn Request.chance_of_goal(self, odds: Odds) -> Text { @show(odds, odds.at_least(@goal)) }
@@ -251,22 +251,9 @@ fn Plan.hold(self) -> (Int, Int) {
   if thirds == 0 { (0, 1) } else { (minutes, thirds) }
 }
 
-fn Request.average_hold(self, plan: Plan) -> Text {
-  (minutes, out_of) = plan.hold()
-  if @is_exact {
-    return "{Odds { ways_by_quarters: [], out_of }.fraction(minutes)} min"
-  }
-
-  tenths = (20 * minutes + out_of) / (2 * out_of)
-  "{tenths / 10}.{tenths % 10} min"
-}
-
-fn Request.calls_left(self, plan: Plan) -> Text {
-  (calls, out_of) = plan.ward.calls_left()
-  if @is_exact { return Odds { ways_by_quarters: [], out_of }.fraction(calls) }
-
-  tenths = (20 * calls + out_of) / (2 * out_of)
-  "{tenths / 10}.{tenths % 10}"
+fn Request.show_average(self, average: (Int, Int)) -> Text {
+  (total, out_of) = average
+  if @is_exact { fraction(total, out_of) } else { one_decimal(total, out_of) }
 }
 
 fn Request.row(self, choice: Choice) -> List<Text> {
@@ -300,7 +287,8 @@ pub fn Request.report(self) -> List<List<Text>> {
   for position, plan in plans {
     fairest = @fairest(choices.filter(choice => choice.plan == position))
     alone = @chance_of_goal(plan.ward.odds(:alone))
-    lines.push([plan.name, alone] + @row(fairest) + [@average_hold(plan), @calls_left(plan)])
+    (hold, left) = (@show_average(plan.hold()), @show_average(plan.ward.calls_left()))
+    lines.push([plan.name, alone] + @row(fairest) + ["{hold} min", left])
   }
 
   if @search is some(count) {
