@@ -2,6 +2,7 @@
 # Times searches of long shifts, which takes over a minute, so the gate doesn't run it. Run it on an
 # idle machine, with the built program's full path in PROGRAM.
 set -eu
+. "$(dirname "$0")/../test/write_night.sh"
 
 folder=$(mktemp -d)
 trap 'rm -r "$folder"' EXIT
@@ -20,11 +21,7 @@ time_search() {
 check_shift() {
   first_hour=$1 hours=$2 handover=$3 plans=$4 for_two=$5 for_one=$6
   shift 6
-  echo time,urgent,routine > night.csv
-  for hour in $(seq "$first_hour" $((first_hour + hours - 1))); do
-    for minute in 00 15 30 45; do echo "$((hour % 24)):$minute,4%,15%" >> night.csv; done
-  done
-
+  write_night "$first_hour" "$hours" 4%,15% > night.csv
   one=$(time_search one "$@" --handovers "$handover")
   all=$(time_search all "$@")
   echo "$hours hours: $all ms, and $one ms with only the handover at $handover"

@@ -2,14 +2,9 @@
 # Runs the built program on a whole day, with handling times that share no factor, so that the
 # physician may fall asleep at any minute.
 set -eu
+. "$(dirname "$0")/write_night.sh"
 
-echo time,urgent,routine > day.csv
-for hour in $(seq 0 23); do
-  for minute in 00 15 30 45; do
-    echo "$hour:$minute,3.$hour%,1/$((hour + 7))" >> day.csv
-  done
-done
-
+write_night 0 24 '3.$hour%,1/$((hour + 7))' > day.csv
 "$PROGRAM" day.csv --urgent 23 --routine 7 --settle 12 --limit 240 --goal 720 --exact > out
 
 # Every handover is compared, and one is chosen.

@@ -1,6 +1,7 @@
 #!/bin/sh
 # Tests the output and exit codes of the built program, $PROGRAM. It runs in an empty folder.
 set -eu
+. "$(dirname "$0")/write_night.sh"
 
 # Runs a command, saves what it prints in the files out and err, and checks its exit code.
 expect_exit() {
@@ -19,11 +20,7 @@ expect_text() {
 }
 
 # Four hours from 23:00, with a one in ten chance of an urgent call in the first quarter hour.
-echo time,urgent,routine > night.csv
-echo 23:00,10%,0 >> night.csv
-for time in 23:15 23:30 23:45 0:00 0:15 0:30 0:45 1:00 1:15 1:30 1:45 2:00 2:15 2:30 2:45; do
-  echo "$time,0,0" >> night.csv
-done
+write_night 23 4 0,0 | sed 's/^23:00,0,/23:00,10%,/' > night.csv
 options='--urgent 30 --routine 5 --settle 15 --limit 120'
 
 expect_exit 0 "$PROGRAM" night.csv $options

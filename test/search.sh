@@ -1,13 +1,9 @@
 #!/bin/sh
 # Runs the built program on the largest searches that it accepts, and on some that it must refuse.
 set -eu
+. "$(dirname "$0")/write_night.sh"
 
-echo time,urgent,routine > day.csv
-for hour in $(seq 0 23); do
-  for minute in 00 15 30 45; do
-    echo "$hour:$minute,3.$hour%,0.1234567890123$hour$minute" >> day.csv
-  done
-done
+write_night 0 24 '3.$hour%,0.1234567890123$hour$minute' > day.csv
 handling='--urgent 23 --routine 7 --settle 12'
 
 # Trying the plans before refusing would take hours.
