@@ -12,7 +12,7 @@ pub spec fn handling(options: Options) -> Handling {
     urgent: options.urgent,
     routine: options.routine,
     settle: options.settle,
-    handover: options.briefing,
+    briefing: options.briefing,
   }
 }
 

@@ -26,8 +26,8 @@ spec fn new_work(shift: Shift, offset: Int, held: Int, calls: Calls) -> Int {
   match shift.duty {
     :all_night => work
     :until(handover) if offset < handover => work
-    :until(handover) if offset == handover => shift.handling.handover
-    :from(handover) if offset == handover => shift.handling.handover + work
+    :until(handover) if offset == handover => shift.handling.briefing
+    :from(handover) if offset == handover => shift.handling.briefing + work
     :from(handover) if offset > handover => work
     else => 0
   }

@@ -56,7 +56,7 @@ pub proof fn no_work_is_lost(whole: Shift, handover: Size, offset: Int, held: In
   claim new_work(Shift { ..whole, duty: :until(handover) }, offset, held, calls)
       + new_work(Shift { ..whole, duty: :from(handover) }, offset, held, calls)
     == new_work(whole, offset, held, calls)
-      + if offset == handover { 2 * whole.handling.handover } else { 0 }
+      + if offset == handover { 2 * whole.handling.briefing } else { 0 }
 }
 
 // Over any night, every call costs one of the physicians its whole handling time, unless it's still
@@ -67,7 +67,7 @@ pub proof fn every_call_is_worked(whole: Shift, handover: Size, calls: [Calls]) 
       + work_given(Shift { ..whole, duty: :from(handover) }, calls)
     == calls.count(came => came.urgent) * whole.handling.urgent
       + (routine_calls(calls) - after_calls(whole, calls).held) * whole.handling.routine
-      + if handover < calls.size { 2 * whole.handling.handover } else { 0 }
+      + if handover < calls.size { 2 * whole.handling.briefing } else { 0 }
   claim after_calls(Shift { ..whole, duty: :until(handover) }, calls).held
     == after_calls(Shift { ..whole, duty: :from(handover) }, calls).held
     == after_calls(whole, calls).held

@@ -20,7 +20,7 @@ pub fn simple_shift(chances: [Text]) -> Shift {
   Shift {
     night: night.parse(night_csv(chances)),
     plan: Plan.without_rounds(chances.size, 0),
-    handling: Handling { urgent: 5, routine: 5, settle: 5, handover: 0 },
+    handling: Handling { urgent: 5, routine: 5, settle: 5, briefing: 0 },
     duty: :all_night,
   }
 }

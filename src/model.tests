@@ -15,7 +15,7 @@ pub data Ward {
   urgent_minutes: Int,
   routine_minutes: Int,
   settle_minutes: Int,
-  handover_minutes: Int,
+  briefing_minutes: Int,
 }
 
 // A call may come in only these few quarter hours, so that even a long night can be listed.
@@ -27,7 +27,7 @@ pub data Sketch {
   urgent_minutes: CallTime,
   routine_minutes: CallTime,
   settle_minutes: Pause,
-  handover_minutes: Pause,
+  briefing_minutes: Pause,
 }
 
 pub type NightSize = Int where 2 <= it <= 14
@@ -45,7 +45,7 @@ pub fn Sketch.ward(self) -> Ward {
     urgent_minutes: @urgent_minutes,
     routine_minutes: @routine_minutes,
     settle_minutes: @settle_minutes,
-    handover_minutes: @handover_minutes,
+    briefing_minutes: @briefing_minutes,
   }
 }
 
@@ -151,7 +151,7 @@ fn Ward.longest_sleep_minutes(self, calls: [Call], physician: Physician) -> Int 
   end = @quarters.size * 15
   var new_work = List.filled(end + 1, 0)
   if physician is :first(handover) | :second(handover) {
-    new_work[handover * 15] += @handover_minutes
+    new_work[handover * 15] += @briefing_minutes
   }
 
   for call in calls {

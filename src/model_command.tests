@@ -50,7 +50,7 @@ pub fn Request.forecast(self) -> Text {
 }
 
 pub fn Request.arguments(self) -> Text {
-  var text = "- --goal {@goal * 15} --limit {@limit} --briefing {@ward.handover_minutes}"
+  var text = "- --goal {@goal * 15} --limit {@limit} --briefing {@ward.briefing_minutes}"
     + " --urgent {@ward.urgent_minutes} --routine {@ward.routine_minutes}"
     + " --settle {@ward.settle_minutes}"
   for offsets in @rounds { text.add(" --rounds {@times(offsets)}") }
@@ -367,7 +367,7 @@ fn draw_ward(edit rng: Rng, most_quarters: Int, most_in_doubt: Int) -> Ward {
     urgent_minutes: between(edit rng, 1, if is_slow { 50 } else { 15 }),
     routine_minutes: between(edit rng, 1, if is_slow { 50 } else { 5 }),
     settle_minutes: between(edit rng, 0, if is_slow { 35 } else { 10 }),
-    handover_minutes: if rng.below(2) == 0 { 0 } else { between(edit rng, 1, 35) },
+    briefing_minutes: if rng.below(2) == 0 { 0 } else { between(edit rng, 1, 35) },
   }
 }
 

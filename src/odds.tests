@@ -43,7 +43,7 @@ fn shift_of(ward: Ward, duty: Duty) -> Shift {
       urgent: ward.urgent_minutes,
       routine: ward.routine_minutes,
       settle: ward.settle_minutes,
-      handover: ward.handover_minutes,
+      briefing: ward.briefing_minutes,
     },
     duty,
   }
@@ -83,7 +83,7 @@ test "the odds match that list when any quarter hour may have both calls" {
     urgent_minutes: 17,
     routine_minutes: 4,
     settle_minutes: 8,
-    handover_minutes: 3,
+    briefing_minutes: 3,
   }
 
   expect_same_odds_for_all(ward, each(2, 3, 4))

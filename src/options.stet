@@ -201,7 +201,7 @@ pub fn Options.question(self, night: Night) -> Question {
   quiet = @quiet_hours(night)
   Question {
     night,
-    handling: Handling { urgent: @urgent, routine: @routine, settle: @settle, handover: @briefing },
+    handling: Handling { urgent: @urgent, routine: @routine, settle: @settle, briefing: @briefing },
     goal: @goal / minutes_per_quarter,
     quiet,
     plans: @schedules().map(name => NamedPlan { name, plan: name.plan(night, @limit, quiet) }),

@@ -8,7 +8,7 @@ import ./switchboard { Calls, Plan }
 pub type CallMinutes = Int where 1 <= it <= minutes_per_day
 
 // How long things take. `settle` is the time to fall asleep again once the work is done.
-pub data Handling { urgent: CallMinutes, routine: CallMinutes, settle: Minutes, handover: Minutes }
+pub data Handling { urgent: CallMinutes, routine: CallMinutes, settle: Minutes, briefing: Minutes }
 
 // When a physician takes the calls. `until` and `from` hold the handover's offset.
 pub type Duty = all_night | until(Size) | from(Size)
@@ -53,7 +53,7 @@ pub fn Shift.step(self, offset: Size, state: State, calls: Calls) -> State {
   claim result.progress() == definition.after_quarter(self, offset, state.progress(), calls)
 
   sent = switchboard.dispatch(state.held, calls, @plan.routings[offset])
-  var work = if @duty.changes_at(offset) { Int(@handling.handover) } else { 0 }
+  var work = if @duty.changes_at(offset) { Int(@handling.briefing) } else { 0 }
   if @duty.covers(offset) {
     work += sent.urgent * @handling.urgent + sent.routine * @handling.routine
   }

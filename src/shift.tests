@@ -1,7 +1,7 @@
 import ./helpers { night_csv, repeated }
 import ./night
 
-const quick = Handling { urgent: 20, routine: 5, settle: 10, handover: 0 }
+const quick = Handling { urgent: 20, routine: 5, settle: 10, briefing: 0 }
 
 // The longest rest in quarter hours. `calls` has a letter for each quarter hour: u for an urgent
 // call, r for a routine one, b for both and a dot for neither.
@@ -68,6 +68,6 @@ test "a held call goes to whoever is on duty at its round" {
 }
 
 test "a handover that takes time wakes both physicians" {
-  briefing = Handling { ..quick, handover: 10 }
+  briefing = Handling { ..quick, briefing: 10 }
   expect longest_rest("........", duty: each(Duty.until(2), Duty.from(2)), handling: briefing) == 4
 }

@@ -32,7 +32,7 @@ fn ward_of(size: Size, chances_at: fn(Int) -> (Thirds, Thirds)) -> Ward {
     urgent_minutes: 11,
     routine_minutes: 4,
     settle_minutes: 3,
-    handover_minutes: 0,
+    briefing_minutes: 0,
   }
 }
 
@@ -55,7 +55,7 @@ test "the report matches the model's when a call, settling or the briefing takes
       Ward { ..request.ward, urgent_minutes: minutes },
       Ward { ..request.ward, routine_minutes: minutes },
       Ward { ..request.ward, settle_minutes: minutes },
-      Ward { ..request.ward, handover_minutes: minutes },
+      Ward { ..request.ward, briefing_minutes: minutes },
     ] {
       expect_same_as_model(Request { ..request, ward })
     }
@@ -88,7 +88,7 @@ test "the row that's nearly as fair matches the model's" (seed: u64) with scenar
   ward = ward_of(size, _ => (0, [1, 1, 1, 1, 1, 2][rng.below(6)]))
   request = Request {
     start: 0,
-    ward: Ward { ..ward, handover_minutes: 1 },
+    ward: Ward { ..ward, briefing_minutes: 1 },
     goal: 1,
     limit: 180,
     every: List.filled_by(2, _ => 1 + rng.below(4)),
