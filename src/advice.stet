@@ -4,7 +4,7 @@ part proofs/advice
 import ./definition { minutes_held, ways_for_worse_off, ways_in_all }
 import ./handover { Comparison, Split }
 import ./hold { Hold }
-import ./options { NamedPlan, Question }
+import ./question { NamedPlan, Question }
 import ./shift { Shift }
 
 // A comparison for each of the question's plans, the position of the fairest, and that of any

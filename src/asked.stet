@@ -1,8 +1,9 @@
 // Defines what a command line asks to have compared. Only claims use this. It calls none of
 // the code that it's the measure of.
-import ./clock { Time }
+import ./clock { QuarterHours, Time }
 import ./night { Night }
-import ./options { Options, QuarterHours, Schedule, Search }
+import ./options { Options }
+import ./question { Schedule, Search }
 import ./quiet { QuietHours }
 import ./shift { Handling }
 import ./switchboard { Routing, keeps_limit, longest_wait }

@@ -8,6 +8,11 @@ pub const quarters_per_day = minutes_per_day / minutes_per_quarter
 // A night is given by times of day, so nothing in it takes longer than a day.
 pub type Minutes = Int where 0 <= it <= minutes_per_day
 
+// In minutes.
+pub type QuarterHours = Int
+  where minutes_per_quarter <= it <= minutes_per_day,
+    it % minutes_per_quarter == 0, "must be whole quarter hours: 15, 30, 45 and so on"
+
 // A time on the 24-hour clock, with no date.
 pub type Time { pub readonly since_midnight: Int } where 0 <= since_midnight < minutes_per_day
 
@@ -31,6 +36,22 @@ pub Time is FromText {
 pub fn Time.plus_quarters(self, quarters: Int) -> Time {
   Time {
     since_midnight: (@since_midnight + quarters * minutes_per_quarter).floor_mod(minutes_per_day),
+  }
+}
+
+pub data Times { list: List<Time> } where not list.is_empty()
+
+pub Times is Shown {
+  fn text(self) -> Text { @list.map(time => "{time}").join(",") }
+}
+
+pub Times is FromText {
+  misfit = "must be times on the 24-hour clock with commas between them, such as 01:00,03:30"
+
+  fn read(text: Str) -> Times? {
+    var list = List<Time>()
+    for part in text.split(',') { list.push(try Time.read(part.trim())) }
+    Times { list }
   }
 }
 

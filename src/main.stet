@@ -2,6 +2,7 @@
 import cli
 import io
 import system
+import ./interpret
 import ./night
 import ./options { InvalidOption, Options }
 import ./report
@@ -9,7 +10,7 @@ import ./report
 fn answer(options: Options) -> Text {
   // The report is about the night that was read, with the options just as they were given.
   claim before report.write(question, _) {
-    any Options.question(given, forecast) returned asked {
+    any interpret.question_about(given, forecast) returned asked {
       asked == question and given == options and night.parse returned forecast
     }
   }
@@ -17,7 +18,7 @@ fn answer(options: Options) -> Text {
   bytes = io.reader_or_stdin(options.file.path()).read_all()
   text = bytes.utf8() else fail night.InvalidNight { message: "it isn't UTF-8 text" }
   report.write(
-    options.question(night.parse(text)),
+    interpret.question_about(options, night.parse(text)),
     if options.exact { :fraction } else { :percentage },
   )
 }

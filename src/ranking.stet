@@ -3,7 +3,7 @@ import ./asked
 import ./definition {
   bedtime, calls_in_all, minutes_held, ways_for_better_off, ways_for_worse_off, ways_to_rest,
 }
-import ./options { NamedPlan, Question, Search }
+import ./question { NamedPlan, Question, Search }
 import ./search { Staffing }
 import ./switchboard { Plan }
 

@@ -6,7 +6,7 @@ import ./clock { duration, minutes_per_quarter }
 import ./handover { Comparison, Split }
 import ./hold { CallsLeft, Hold }
 import ./odds
-import ./options { NamedPlan, Question }
+import ./question { NamedPlan, Question }
 import ./search { Findings }
 import ./switchboard { keeps_quiet }
 

@@ -4,12 +4,13 @@ part proofs/search
 import big { Nat }
 import parallel
 import ./candidates { Obstacle, Rules }
-import ./clock { Minutes, minutes_per_quarter }
+import ./clock { Minutes, Times, minutes_per_quarter }
 import ./definition { Progress, after_quarter, bedtime, ways_to_rest, weight }
 import ./hold { Hold }
 import ./night { Night }
 import ./odds
-import ./options { InvalidOption, NamedPlan, Question, Search, Times }
+import ./options { InvalidOption }
+import ./question { NamedPlan, Question, Search }
 import ./ranking { Merit, could_win, is_named_for, is_searched, is_unbeaten, merit, ways_for_each }
 import ./shift { Shift }
 import ./switchboard { Calls, Plan, keeps_quiet }
