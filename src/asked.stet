@@ -3,12 +3,62 @@
 import ./clock { QuarterHours, Time }
 import ./night { Night }
 import ./options { Options }
-import ./question { Schedule, Search }
+import ./question { Question, Schedule, Search }
 import ./quiet { QuietHours }
 import ./shift { Handling }
 import ./switchboard { Routing, keeps_limit, longest_wait }
 
-pub spec fn handling(options: Options) -> Handling {
+pub spec fn for_question(options: Options, night: Night, question: Question) -> Bool {
+  has_the_lengths = question.handling == handling(options) and question.goal * 15 == options.goal
+
+  // There are quiet hours just if they were asked for, and they're at the times that were given.
+  has_the_quiet_hours = question.quiet == quiet_hours(options, night)
+    and if options.quiet is some(span) {
+      question.quiet is some(hours)
+        and night.is_at(hours.from, span.from)
+        and night.is_at(hours.until, span.to)
+    }
+
+  // The handovers are just those that were asked for, which by default is every quarter hour.
+  has_the_handovers = every offset: Size {
+    question.handovers.has(offset) == for_handover(options, night, offset)
+  }
+
+  // The plans are just those that were asked for, and each does what its name says.
+  has_the_plans = every schedule: Schedule {
+    question.plans.any(named => named.name == schedule) == for_schedule(options, schedule)
+  }
+
+  plans_fit_names = every named in question.plans {
+    named.plan.routings == routings(named.name, night, question.quiet)
+  }
+
+  question.night == night
+    and has_the_lengths
+    and has_the_quiet_hours
+    and has_the_handovers
+    and has_the_plans
+    and plans_fit_names
+    and for_search(options, night, question.search)
+}
+
+pub spec fn suits_night(options: Options, night: Night) -> Bool {
+  quiet_suits(options, night)
+    and schedules_suit(options, night)
+    and handovers_suit(options, night)
+    and keep_suits(options, night)
+}
+
+// Whether the options leave all the rounds and handovers to the defaults, or to a search.
+pub spec fn gives_no_times(options: Options) -> Bool {
+  options.every.is_empty()
+    and options.rounds.is_empty()
+    and options.handovers.is_empty()
+    and options.keep.is_empty()
+    and options.quiet is none
+}
+
+spec fn handling(options: Options) -> Handling {
   Handling {
     urgent: options.urgent,
     routine: options.routine,
@@ -108,7 +158,7 @@ pub spec fn has_round_every(interval: QuarterHours, offset: Int, quiet: QuietHou
 
 // Whether every plan that's asked for is within the limit, and has its rounds in the night but not
 // inside the quiet hours.
-pub spec fn schedules_suit(options: Options, night: Night) -> Bool {
+spec fn schedules_suit(options: Options, night: Night) -> Bool {
   every schedule: Schedule {
     if for_schedule(options, schedule) {
       schedule_suits(schedule, night, options.limit, quiet_hours(options, night))
@@ -136,6 +186,7 @@ pub spec fn handovers_suit(options: Options, night: Night) -> Bool {
   }
 }
 
+// Whether there's a search just if one was asked for, with the rules that were given.
 pub spec fn for_search(options: Options, night: Night, search: Search?) -> Bool {
   Search { rules, max_average } = search else return options.search is none
   options.search == rules.most_rounds
@@ -172,7 +223,17 @@ pub spec fn splits_night(time: Time, night: Night) -> Bool {
   any offset in 1..night.quarters.size { night.is_at(offset, time) }
 }
 
-pub proof fn interval_is_longest_wait(interval: QuarterHours, night: Night) {
+pub proof fn intervals_keep_limit(night: Night, limit: Int) {
+  claim every interval: QuarterHours {
+    if interval <= limit {
+      keeps_limit(routings(:rounds_every(interval), night, none), limit)
+    }
+  } by {
+    interval_is_longest_wait(interval, night)
+  }
+}
+
+proof fn interval_is_longest_wait(interval: QuarterHours, night: Night) {
   claim keeps_limit(routings(:rounds_every(interval), night, none), interval)
 
   plan = routings(:rounds_every(interval), night, none)

@@ -7,76 +7,17 @@ import ./options { InvalidOption, Options }
 import ./question { NamedPlan, Question, Schedule, Search }
 import ./quiet { QuietHours, fits_limit, is_inside, put_off }
 import ./shift { Handling }
-import ./switchboard { Plan, keeps_limit, keeps_quiet }
+import ./switchboard { Plan, keeps_quiet }
 
 pub fn question_about(options: Options, night: Night) -> Question {
-  claim if succeeds {
-    result.night == night
-      and result.handling == asked.handling(options)
-      and result.goal * 15 == options.goal
-  }
-
-  // There are quiet hours just if they were asked for, and they're at the times that were given.
-  claim if succeeds { result.quiet == asked.quiet_hours(options, night) }
-  claim if succeeds and options.quiet is some(span) {
-    result.quiet is some(hours)
-      and night.is_at(hours.from, span.from)
-      and night.is_at(hours.until, span.to)
-  }
-
-  // The handovers are just those that were asked for, which by default is every quarter hour.
-  claim if succeeds {
-    every offset: Size {
-      result.handovers.has(offset) == asked.for_handover(options, night, offset)
-    }
-  }
-
-  // The plans are just those that were asked for, and each does what its name says.
-  claim if succeeds {
-    every schedule: Schedule {
-      result.plans.any(named => named.name == schedule) == asked.for_schedule(options, schedule)
-    }
-  }
-
-  claim if succeeds {
-    every named in result.plans {
-      named.plan.routings == asked.routings(named.name, night, result.quiet)
-    }
-  }
-
-  // Under none of them can a routine call wait beyond --limit.
-  claim if succeeds {
-    every named in result.plans { keeps_limit(named.plan.routings, options.limit) }
-  }
-
-  // Nor can one be put through inside the quiet hours.
-  claim if succeeds { result.keeps_quiet() }
-
-  // There's a search just if one was asked for, and it has the rules that were given.
-  claim if succeeds { asked.for_search(options, night, result.search) }
+  claim if succeeds { asked.for_question(options, night, result) }
+  claim if succeeds { result.keeps_limit(options.limit) and result.keeps_quiet() }
 
   // Options are only refused for a reason, and the defaults never are.
-  claim succeeds
-    == (asked.quiet_suits(options, night)
-      and asked.schedules_suit(options, night)
-      and asked.handovers_suit(options, night)
-      and asked.keep_suits(options, night))
-  claim if options.every.is_empty()
-      and options.rounds.is_empty()
-      and options.handovers.is_empty()
-      and options.keep.is_empty()
-      and options.quiet is none {
-    succeeds
-  }
+  claim succeeds == asked.suits_night(options, night)
+  claim if asked.gives_no_times(options) { succeeds }
 
-  prove every interval: QuarterHours {
-    if interval <= options.limit {
-      keeps_limit(asked.routings(:rounds_every(interval), night, none), options.limit)
-    }
-  } by {
-    asked.interval_is_longest_wait(interval, night)
-  }
-
+  proof asked.intervals_keep_limit(night, options.limit)
   quiet = quiet_hours(options, night)
   Question {
     night,

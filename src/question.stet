@@ -4,7 +4,7 @@ import ./clock { Minutes, QuarterHours, Times, duration }
 import ./night { Night }
 import ./quiet { QuietHours }
 import ./shift { Handling, Shift }
-import ./switchboard { Plan, keeps_quiet }
+import ./switchboard { Plan, keeps_limit, keeps_quiet }
 
 // A way to treat routine calls, as the scheduler would put it.
 pub type Schedule = as_they_come | rounds_every(QuarterHours) | rounds_at(Times)
@@ -36,6 +36,11 @@ pub data Question {
 }
   where every named in plans { named.plan.routings.size == night.quarters.size },
     search is not some(wanted) or wanted.rules.quarters == night.quarters.size
+
+// Whether no routine call can wait beyond this limit, under any of the plans.
+pub spec fn Question.keeps_limit(self, limit: Int) -> Bool {
+  every named in @plans { keeps_limit(named.plan.routings, limit) }
+}
 
 // Whether the quiet hours bind every plan that's compared, and any search.
 pub spec fn Question.keeps_quiet(self) -> Bool {
