@@ -1,5 +1,7 @@
-// Exact chances, and how they're read and shown.
+// Exact chances, and how they're read.
 import big { Nat }
+import ./figure { Figure }
+import ./fraction { Fraction }
 
 // Something happens in `ways` of `out_of` equally likely cases. The fraction isn't reduced, so
 // compare two with `compare`, and not with `==`.
@@ -8,12 +10,8 @@ pub data Chance { ways: Nat, out_of: Nat } where not out_of.is_zero() and ways.c
 // Returns the fraction in its lowest terms, or none if it isn't from 0 to 1.
 fn in_lowest_terms(ways: Nat, out_of: Nat) -> Chance? {
   if out_of.is_zero() or ways.compare(out_of) > 0 { return none }
-  common = ways.gcd(out_of)
-  Chance { ways: quotient(ways, common), out_of: quotient(out_of, common) }
-}
-
-pub fn quotient(dividend: Nat, divisor: Nat) -> Nat {
-  (dividend.div_rem(divisor) else panic("the divisor isn't zero")).quotient
+  lowest = Fraction { numerator: ways, denominator: out_of }.in_lowest_terms()
+  Chance { ways: lowest.numerator, out_of: lowest.denominator }
 }
 
 // Reads a decimal (0.125), a percentage (12.5%) or a fraction (1/8), and rounds nothing.
@@ -68,35 +66,6 @@ pub proof fn order_is_transitive(low: Chance, middle: Chance, high: Chance) {
   claim low.is_at_most(high)
 }
 
-// The exact chance in its lowest terms, such as 1/8, 0 or 1.
-pub fn Chance.fraction(self) -> Text { show_fraction(@ways, @out_of) }
-
-// Any fraction in its lowest terms, with no denominator if it's a whole number.
-pub fn show_fraction(numerator: Nat, denominator: Nat) -> Text {
-  common = numerator.gcd(denominator)
-  above = quotient(numerator, common)
-  if common == denominator { "{above}" } else { "{above}/{quotient(denominator, common)}" }
-}
-
-// Any fraction to the nearest tenth, with halves rounded up.
-pub fn show_tenths(numerator: Nat, denominator: Nat) -> Text {
-  tenths = numerator.to_integer()
-      .mul_int(10)
-      .div_rounded(denominator.to_integer(), :half_up)
-      ?.to_int()
-    else panic("no figure is more than the minutes in a day")
-
-  "{tenths / 10}.{tenths % 10}"
-}
-
-// The nearest hundredth of a percent. Only what's certain is shown as 100.00%, and only what's
-// impossible as 0.00%.
-pub fn Chance.percentage(self) -> Text {
-  scaled = @ways.to_integer().mul_int(10_000)
-  hundredths = scaled.div_rounded(@out_of.to_integer(), :half_up)?.to_int()
-    else panic("a chance is from 0 to 1")
-
-  if hundredths == 0 and not @ways.is_zero() { return "<0.01%" }
-  if hundredths == 10_000 and @ways != @out_of { return ">99.99%" }
-  "{hundredths / 100}.{(hundredths % 100).zero_pad(2)}%"
+pub fn Chance.figure(self) -> Figure {
+  Figure { value: Fraction { numerator: @ways, denominator: @out_of }, unit: :chance }
 }

@@ -3,10 +3,12 @@ import ./model
 fn read(text: Str) -> Chance { parse(text) else panic("{text} is a chance") }
 
 test "a decimal, a percentage and a fraction are read exactly" {
-  expect read(each("0.125", ".125", "0.12500", "12.5%", "1/8", "3/24")).fraction() == "1/8"
-  expect read(each("0", "0.0", "0%", "0/7")).fraction() == "0"
-  expect read(each("1", "1.000", "100%", "7/7")).fraction() == "1"
-  expect read("0.33333333333333333333").fraction() == "33333333333333333333/100000000000000000000"
+  expect read(each("0.125", ".125", "0.12500", "12.5%", "1/8", "3/24")).figure().show(:exact)
+    == "1/8"
+  expect read(each("0", "0.0", "0%", "0/7")).figure().show(:exact) == "0"
+  expect read(each("1", "1.000", "100%", "7/7")).figure().show(:exact) == "1"
+  expect read("0.33333333333333333333").figure().show(:exact)
+    == "33333333333333333333/100000000000000000000"
 }
 
 type Millionths = Int where 0 <= it <= 1_000_000
@@ -18,7 +20,7 @@ test "any chance is read exactly, in each way of writing it" (millionths: Millio
     "{millionths / 10_000}.{(millionths % 10_000).zero_pad(4)}{padding}%",
     "{millionths}{padding}/1000000{padding}",
   ] {
-    expect read(text).fraction() == model.fraction(millionths, 1_000_000)
+    expect read(text).figure().show(:exact) == model.fraction(millionths, 1_000_000)
   }
 }
 
@@ -33,17 +35,17 @@ test "what isn't a number is refused" {
 test "any text is read or refused" (text: Text) { _ = parse(text) }
 
 test "a percentage is rounded to the nearest hundredth" {
-  expect read("1/3").percentage() == "33.33%"
-  expect read("2/3").percentage() == "66.67%"
-  expect read("0.005%").percentage() == "0.01%"
-  expect read("5.05%").percentage() == "5.05%"
+  expect read("1/3").figure().show(:rounded) == "33.33%"
+  expect read("2/3").figure().show(:rounded) == "66.67%"
+  expect read("0.005%").figure().show(:rounded) == "0.01%"
+  expect read("5.05%").figure().show(:rounded) == "5.05%"
 }
 
 test "rounding never makes something look certain or impossible" {
-  expect read("0").percentage() == "0.00%"
-  expect read("0.004%").percentage() == "<0.01%"
-  expect read("99.995%").percentage() == ">99.99%"
-  expect read("1").percentage() == "100.00%"
+  expect read("0").figure().show(:rounded) == "0.00%"
+  expect read("0.004%").figure().show(:rounded) == "<0.01%"
+  expect read("99.995%").figure().show(:rounded) == ">99.99%"
+  expect read("1").figure().show(:rounded) == "100.00%"
 }
 
 // A real night's chances are out of a number with hundreds of digits, and aren't reduced.
@@ -55,8 +57,8 @@ test "a chance is shown the same, however large its terms" (for_it: u16, against
     out_of: Nat.from_u64(u64(out_of)).mul(scale),
   }
 
-  expect large.fraction() == model.fraction(ways, out_of)
-  expect large.percentage() == model.percentage(ways, out_of)
+  expect large.figure().show(:exact) == model.fraction(ways, out_of)
+  expect large.figure().show(:rounded) == model.percentage(ways, out_of)
 }
 
 test "chances compare by their value" {

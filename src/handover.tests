@@ -23,9 +23,10 @@ test "a tie goes to what's best for the other physician, and then to the first" 
 
 test "an even night is split in the middle" {
   result = compare(simple_shift(repeated(4, "1/2,0")), [1, 2, 3], 3)
-  expect result.alone.fraction() == "3/16"
-  expect result.splits.map(each => "{each.first.fraction()} {each.second.fraction()}")
-    == ["1 1/4", "1/2 1/2", "1/4 1"]
+  expect result.alone.figure().show(:exact) == "3/16"
+  expect result.splits.map(
+    each => "{each.first.figure().show(:exact)} {each.second.figure().show(:exact)}"
+  ) == ["1 1/4", "1/2 1/2", "1/4 1"]
   expect result.fairest.handover == 2
 }
 

@@ -1,10 +1,11 @@
 // Works out how long a plan holds routine calls, on average, and how many it leaves at the end.
 import big { Nat }
-import ./chance
 import ./clock { Minutes, minutes_per_quarter }
 import ./definition {
   calls_in_all, calls_left_at_end, minutes_held, routine_cases, ways_left_at_end, ways_with_routine,
 }
+import ./figure { Figure }
+import ./fraction { Fraction, quotient }
 import ./night { Night }
 import ./switchboard { Plan, longest_wait }
 
@@ -15,7 +16,7 @@ pub fn weights(night: Night) -> List<Nat> {
 
   common = common_denominator(night)
   night.quarters.map(quarter => {
-    quarter.routine.ways.mul(chance.quotient(common, quarter.routine.out_of))
+    quarter.routine.ways.mul(quotient(common, quarter.routine.out_of))
   })
 }
 
@@ -75,24 +76,17 @@ pub fn Hold.is_at_most(self, average: Minutes) -> Bool {
 // The other has to be for the same night.
 pub fn Hold.is_shorter_than(self, other: Hold) -> Bool { @minutes.compare(other.minutes) < 0 }
 
-// Where no routine call is possible, no minutes are held, and the average is zero.
-fn Hold.divisor(self) -> Nat {
-  if @calls.is_zero() { Nat.from_u64(1) } else { @calls }
+// The average. Where no routine call is possible, no minutes are held, and it's zero.
+pub fn Hold.figure(self) -> Figure {
+  denominator = if @calls.is_zero() { Nat.from_u64(1) } else { @calls }
+  Figure { value: Fraction { numerator: @minutes, denominator }, unit: :minutes }
 }
 
-// The exact average, such as 315/17 min.
-pub fn Hold.fraction(self) -> Text { "{chance.show_fraction(@minutes, @divisor())} min" }
-
-// The average to the nearest tenth, such as 18.5 min.
-pub fn Hold.decimal(self) -> Text { "{chance.show_tenths(@minutes, @divisor())} min" }
-
-// The routine calls that are held until the night's end, over all `out_of` ways that they can fall.
-pub data CallsLeft { calls: Nat, out_of: Nat }
-
-pub fn calls_left(plan: Plan, night: Night) -> CallsLeft {
+// The number of routine calls that can be expected to be held until the night's end.
+pub fn calls_left(plan: Plan, night: Night) -> Figure {
   require plan.routings.size == night.quarters.size
-  claim result.calls.value() == calls_left_at_end(night, plan)
-  claim result.out_of.value() == routine_cases(night.quarters)
+  claim result.value.numerator.value() == calls_left_at_end(night, plan)
+  claim result.value.denominator.value() == routine_cases(night.quarters)
 
   var calls = Nat.zero()
   for offset, weight in weights(night) {
@@ -103,11 +97,8 @@ pub fn calls_left(plan: Plan, night: Night) -> CallsLeft {
     }
   }
 
-  CallsLeft { calls, out_of: common_denominator(night) }
+  Figure {
+    value: Fraction { numerator: calls, denominator: common_denominator(night) },
+    unit: :calls,
+  }
 }
-
-// The exact number to expect, such as 13/20.
-pub fn CallsLeft.fraction(self) -> Text { chance.show_fraction(@calls, @out_of) }
-
-// The number to expect, to the nearest tenth, such as 4.7.
-pub fn CallsLeft.decimal(self) -> Text { chance.show_tenths(@calls, @out_of) }

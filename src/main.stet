@@ -19,7 +19,7 @@ fn answer(options: Options) -> Text {
   text = bytes.utf8() else fail night.InvalidNight { message: "it isn't UTF-8 text" }
   report.write(
     interpret.question_about(options, night.parse(text)),
-    if options.exact { :fraction } else { :percentage },
+    if options.exact { :exact } else { :rounded },
   )
 }
 

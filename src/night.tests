@@ -8,8 +8,8 @@ fn problem(text: Str) -> Text {
 test "a night runs past midnight" {
   night = parse("time,urgent,routine\n23:45,0.1,25%\n00:00,0,1/3\n")
   expect night.start == at("23:45") and night.end() == at("00:15")
-  expect night.quarters.map(quarter => quarter.urgent.fraction()) == ["1/10", "0"]
-  expect night.quarters.map(quarter => quarter.routine.fraction()) == ["1/4", "1/3"]
+  expect night.quarters.map(quarter => quarter.urgent.figure().show(:exact)) == ["1/10", "0"]
+  expect night.quarters.map(quarter => quarter.routine.figure().show(:exact)) == ["1/4", "1/3"]
 }
 
 test "a spreadsheet's export is read, with its columns in any order" {

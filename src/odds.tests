@@ -6,16 +6,19 @@ import ./switchboard { Plan }
 
 test "the longest rest is like the longest run of heads in four tosses" {
   rests = longest_rests(simple_shift(repeated(4, "1/2,0")))
-  expect rests.map(rest => rest.exactly.fraction()) == ["1/16", "7/16", "5/16", "1/8", "1/16"]
-  expect rests.map(rest => rest.at_least.fraction()) == ["1", "15/16", "1/2", "3/16", "1/16"]
+  expect rests.map(rest => rest.exactly.figure().show(:exact))
+    == ["1/16", "7/16", "5/16", "1/8", "1/16"]
+  expect rests.map(rest => rest.at_least.figure().show(:exact))
+    == ["1", "15/16", "1/2", "3/16", "1/16"]
 }
 
 test "four hours in a four-hour night take sixteen quiet quarter hours" {
-  expect chance_of_rest(simple_shift(repeated(16, "1/2,1/3")), 16).fraction() == "1/{3.pow(16)}"
+  expect chance_of_rest(simple_shift(repeated(16, "1/2,1/3")), 16).figure().show(:exact)
+    == "1/{3.pow(16)}"
 }
 
 test "a goal that's longer than the night is never met" {
-  expect chance_of_rest(simple_shift(repeated(4, "0,0")), 5).fraction() == "0"
+  expect chance_of_rest(simple_shift(repeated(4, "0,0")), 5).figure().show(:exact) == "0"
 }
 
 test "the chances total exactly one, far beyond what an Int holds" {
@@ -55,9 +58,9 @@ fn expect_same_odds(ward: Ward, physician: Physician, duty: Duty) {
   rests = longest_rests(shift)
   expect rests.size == expected.ways_by_quarters.size
   for quarters, rest in rests {
-    expect rest.exactly.fraction() == expected.chance_of_exactly(quarters)
-    expect rest.at_least.fraction() == expected.chance_of_at_least(quarters)
-    expect chance_of_rest(shift, quarters + 1).fraction()
+    expect rest.exactly.figure().show(:exact) == expected.chance_of_exactly(quarters)
+    expect rest.at_least.figure().show(:exact) == expected.chance_of_at_least(quarters)
+    expect chance_of_rest(shift, quarters + 1).figure().show(:exact)
       == expected.chance_of_at_least(quarters + 1)
   }
 }

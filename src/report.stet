@@ -1,38 +1,14 @@
 // Answers the scheduler's question, as text.
 import unicode
 import ./advice { Advice, is_fairest }
-import ./chance { Chance }
 import ./clock { duration, minutes_per_quarter }
+import ./figure { Style }
 import ./handover { Comparison, Split }
-import ./hold { CallsLeft, Hold }
+import ./hold
 import ./odds
 import ./question { NamedPlan, Question }
 import ./search { Findings }
 import ./switchboard { keeps_quiet }
-
-// How chances, average holds and calls left are written.
-pub type Style = percentage | fraction
-
-fn Style.show(self, chance: Chance) -> Text {
-  match self {
-    :percentage => chance.percentage()
-    :fraction => chance.fraction()
-  }
-}
-
-fn Style.show_hold(self, average: Hold) -> Text {
-  match self {
-    :percentage => average.decimal()
-    :fraction => average.fraction()
-  }
-}
-
-fn Style.show_calls(self, left: CallsLeft) -> Text {
-  match self {
-    :percentage => left.decimal()
-    :fraction => left.fraction()
-  }
-}
 
 // Compares the plans, along with any search's winners, and then goes into detail on the fairest
 // one.
@@ -93,12 +69,12 @@ fn summary(question: Question, comparisons: [Comparison], style: Style) -> Text 
   for index, comparison in comparisons {
     rows.push([
       "{question.plans[index].name}",
-      style.show(comparison.alone),
+      comparison.alone.figure().show(style),
       "{night.time_at(comparison.fairest.handover)}",
-      style.show(comparison.fairest.first),
-      style.show(comparison.fairest.second),
-      style.show_hold(hold.under(question.plans[index].plan, night)),
-      style.show_calls(hold.calls_left(question.plans[index].plan, night)),
+      comparison.fairest.first.figure().show(style),
+      comparison.fairest.second.figure().show(style),
+      hold.under(question.plans[index].plan, night).figure().show(style),
+      hold.calls_left(question.plans[index].plan, night).show(style),
     ])
   }
 
@@ -125,7 +101,7 @@ fn verdict(question: Question, plan: NamedPlan, fairest: Split, style: Style) ->
 
   """
     Fairest: hand over at {question.night.time_at(fairest.handover)}, with routine calls {plan.name}.
-    The worse-off physician's chance is {style.show(fairest.worse_off())}.
+    The worse-off physician's chance is {fairest.worse_off().figure().show(style)}.
 
     """
 }
@@ -151,7 +127,11 @@ fn handover_times(
   var rows: List<List<Text>> = [["Handover", "First physician", "Second physician"]]
   for split in comparison.splits {
     time = question.night.time_at(split.handover)
-    var row: List<Text> = ["{time}", style.show(split.first), style.show(split.second)]
+    var row: List<Text> = [
+      "{time}",
+      split.first.figure().show(style),
+      split.second.figure().show(style),
+    ]
     if split.handover == comparison.fairest.handover { row.push("<- fairest") }
     rows.push(row)
   }
@@ -176,7 +156,7 @@ fn longest_rests(question: Question, plan: NamedPlan, fairest: Split, style: Sty
     second = seconds[quarters]
     if first.exactly.ways.is_zero() and second.exactly.ways.is_zero() { continue }
     chances = [first.exactly, first.at_least, second.exactly, second.at_least]
-    rows.push([length(quarters)] + chances.map(chance => style.show(chance)))
+    rows.push([length(quarters)] + chances.map(chance => chance.figure().show(style)))
   }
 
   time = question.night.time_at(fairest.handover)
