@@ -1,6 +1,6 @@
 // Answers the scheduler's question, as text.
 import unicode
-import ./advice { Advice, is_fairest }
+import ./advice { Advice }
 import ./clock { duration, minutes_per_quarter }
 import ./figure { Style }
 import ./handover { Comparison, Split }
@@ -8,6 +8,7 @@ import ./hold
 import ./odds
 import ./question { NamedPlan, Question }
 import ./search { Findings }
+import ./standing { compares_every_plan, is_fairest }
 import ./switchboard { keeps_quiet }
 
 // Compares the plans, along with any search's winners, and then goes into detail on the fairest
@@ -56,7 +57,7 @@ pub fn write(asked: Question, style: Style) -> Text {
 }
 
 fn summary(question: Question, comparisons: [Comparison], style: Style) -> Text {
-  proved require advice.compares_every_plan(question, comparisons)
+  proved require compares_every_plan(question, comparisons)
 
   var rows: List<List<Text>> = [
     [
