@@ -2,57 +2,66 @@
 part proofs/advice
 
 import ./definition { ways_for_worse_off }
+import ./figure { Figure }
 import ./handover { Comparison, Split }
 import ./hold { Hold }
 import ./question { Question }
 import ./shift { Shift }
 import ./standing {
-  Standing, compares_every_plan, hold_buys_something, is_fairest, is_the_alternative, ranks_first,
-  standings,
+  are_exact_rows, hold_buys_something, is_fairest, is_the_alternative, ranks_first, standing_of,
 }
+import ./switchboard { Plan }
 
-// A comparison for each of the question's plans, the position of the fairest, and that of any
-// that's nearly as fair with a shorter hold.
-pub data Advice { comparisons: List<Comparison>, best: Size, alternative: Size? }
+// One plan's figures in the report's first table.
+pub data Row { comparison: Comparison, hold: Hold, calls_left: Figure }
+
+// A row for each of the question's plans, the position of the fairest, and that of any that's
+// nearly as fair with a shorter hold.
+pub data Advice { rows: List<Row>, best: Size, alternative: Size? }
 
 pub fn advise(question: Question) -> Advice {
-  claim compares_every_plan(question, result.comparisons) and result.best < question.plans.size
-  claim is_fairest(question, question.plans[result.best], result.comparisons[result.best].fairest)
-  claim ranks_first(standings(question, result.comparisons), result.best)
-  claim is_the_alternative(standings(question, result.comparisons), result.best, result.alternative)
+  claim are_exact_rows(result.rows, question) and ranks_first(result.rows, result.best)
+  claim is_fairest(
+    question,
+    question.plans[result.best],
+    result.rows[result.best].comparison.fairest,
+  )
+  claim is_the_alternative(result.rows, result.best, result.alternative)
 
   // No caller is kept waiting for nothing.
-  claim hold_buys_something(standings(question, result.comparisons), result.best)
+  claim hold_buys_something(result.rows, result.best)
 
-  comparisons = question.plans.map(named => {
-    handover.compare(question.shift(named.plan), question.handovers, question.goal)
-  })
-
-  rows = List.filled_by(comparisons.size, position => Row {
-    split: comparisons[position].fairest,
-    hold: hold.under(question.plans[position].plan, question.night),
-  })
-
-  proof rows_have_their_standings(question, comparisons, rows)
+  rows = question.plans.map(named => row_for(question, named.plan))
+  proof exact_rows_are_comparable(question, rows)
   best = find_best(rows)
-  proof fairest_of_the_fairest(question, comparisons, best)
-  Advice { comparisons, best, alternative: find_alternative(rows, best) }
+  proof fairest_of_the_fairest(question, rows, best)
+  Advice { rows, best, alternative: find_alternative(rows, best) }
 }
 
-// A plan's chances at its fairest handover, and how long it holds calls.
-data Row { split: Split, hold: Hold }
+fn row_for(question: Question, plan: Plan) -> Row {
+  claim standing.is_exact_row(result, question, plan)
+
+  Row {
+    comparison: handover.compare(question.shift(plan), question.handovers, question.goal),
+    hold: hold.under(plan, question.night),
+    calls_left: hold.calls_left(plan, question.night),
+  }
+}
 
 fn Row.beats(self, other: Row) -> Bool {
-  claim if @split.counts_like(other.split) { result == @standing().outranks(other.standing()) }
+  claim if @comparison.fairest.counts_like(other.comparison.fairest) {
+    result == standing_of(self).outranks(standing_of(other))
+  }
 
-  if @split.is_fairer_than(other.split) { return true }
-  not other.split.is_fairer_than(@split) and @hold.is_shorter_than(other.hold)
+  if @comparison.fairest.is_fairer_than(other.comparison.fairest) { return true }
+  not other.comparison.fairest.is_fairer_than(@comparison.fairest)
+    and @hold.is_shorter_than(other.hold)
 }
 
 fn find_best(rows: [Row]) -> Size {
   require not rows.is_empty()
   proved require are_comparable(rows)
-  claim ranks_first(rows.map(row => row.standing()), result)
+  claim ranks_first(rows, result)
 
   var best = 0
   for position, row in rows {
@@ -63,27 +72,27 @@ fn find_best(rows: [Row]) -> Size {
 }
 
 fn Row.could_replace(self, chosen: Row) -> Bool {
-  claim if @split.counts_like(chosen.split) {
-    result == @standing().could_replace(chosen.standing())
+  claim if @comparison.fairest.counts_like(chosen.comparison.fairest) {
+    result == standing.could_replace(self, chosen)
   }
 
   @hold.is_shorter_than(chosen.hold)
-    and @split.worse_off().nearly_reaches(chosen.split.worse_off())
-    and @split.better_off().nearly_reaches(chosen.split.better_off())
+    and @comparison.fairest.worse_off().nearly_reaches(chosen.comparison.fairest.worse_off())
+    and @comparison.fairest.better_off().nearly_reaches(chosen.comparison.fairest.better_off())
 }
 
 fn find_alternative(rows: [Row], best: Size) -> Size? {
   proved require best < rows.size and are_comparable(rows)
-  claim is_the_alternative(rows.map(row => row.standing()), best, result)
+  claim is_the_alternative(rows, best, result)
 
   var found: Size? = none
   for position, row in rows {
     invariant if found is some(named) {
-      named < position and rows[named].standing().could_replace(rows[best].standing())
+      named < position and standing.could_replace(rows[named], rows[best])
     }
 
     invariant every at, earlier in rows[..position] {
-      if earlier.standing().could_replace(rows[best].standing()) {
+      if standing.could_replace(earlier, rows[best]) {
         found is some(named)
           and (rows[named].hold.minutes.value(), named) <= (earlier.hold.minutes.value(), at)
       }

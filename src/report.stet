@@ -1,14 +1,13 @@
 // Answers the scheduler's question, as text.
 import unicode
-import ./advice { Advice }
+import ./advice { Advice, Row }
 import ./clock { duration, minutes_per_quarter }
 import ./figure { Style }
 import ./handover { Comparison, Split }
-import ./hold
 import ./odds
 import ./question { NamedPlan, Question }
 import ./search { Findings }
-import ./standing { compares_every_plan, is_fairest }
+import ./standing { are_exact_rows, is_fairest }
 import ./switchboard { keeps_quiet }
 
 // Compares the plans, along with any search's winners, and then goes into detail on the fairest
@@ -36,30 +35,30 @@ pub fn write(asked: Question, style: Style) -> Text {
 
   findings = asked.search.map(wanted => search.run(asked, wanted))
   question = findings?.added_to(asked) else asked
-  Advice { comparisons, best, alternative } = advice.advise(question)
+  Advice { rows, best, alternative } = advice.advise(question)
   plan = question.plans[best]
 
-  var sections: List<Text> = [summary(question, comparisons, style)]
+  var sections: List<Text> = [summary(question, rows, style)]
   if findings is some(found) { sections.push(winners(found)) }
 
-  var advised = verdict(question, plan, comparisons[best].fairest, style)
+  var advised = verdict(question, plan, rows[best].comparison.fairest, style)
   if alternative is some(row) {
-    advised.add(nearly_as_fair(question, question.plans[row], comparisons[row].fairest))
+    advised.add(nearly_as_fair(question, question.plans[row], rows[row].comparison.fairest))
   }
 
   sections.append([
     advised,
-    handover_times(question, plan, comparisons[best], style),
-    longest_rests(question, plan, comparisons[best].fairest, style),
+    handover_times(question, plan, rows[best].comparison, style),
+    longest_rests(question, plan, rows[best].comparison.fairest, style),
   ])
 
   sections.join("\n")
 }
 
-fn summary(question: Question, comparisons: [Comparison], style: Style) -> Text {
-  proved require compares_every_plan(question, comparisons)
+fn summary(question: Question, rows: [Row], style: Style) -> Text {
+  proved require are_exact_rows(rows, question)
 
-  var rows: List<List<Text>> = [
+  var lines: List<List<Text>> = [
     [
       "Routine calls", "No handover", "Fairest handover", "First physician", "Second physician",
       "Average hold", "Calls left at end",
@@ -67,15 +66,16 @@ fn summary(question: Question, comparisons: [Comparison], style: Style) -> Text 
   ]
 
   night = question.night
-  for index, comparison in comparisons {
-    rows.push([
-      "{question.plans[index].name}",
-      comparison.alone.figure().show(style),
-      "{night.time_at(comparison.fairest.handover)}",
-      comparison.fairest.first.figure().show(style),
-      comparison.fairest.second.figure().show(style),
-      hold.under(question.plans[index].plan, night).figure().show(style),
-      hold.calls_left(question.plans[index].plan, night).show(style),
+  for position, row in rows {
+    fairest = row.comparison.fairest
+    lines.push([
+      "{question.plans[position].name}",
+      row.comparison.alone.figure().show(style),
+      "{night.time_at(fairest.handover)}",
+      fairest.first.figure().show(style),
+      fairest.second.figure().show(style),
+      row.hold.figure().show(style),
+      row.calls_left.show(style),
     ])
   }
 
@@ -85,7 +85,7 @@ fn summary(question: Question, comparisons: [Comparison], style: Style) -> Text 
     title.add(", with quiet hours from {night.time_at(hours.from)} to {night.time_at(hours.until)}")
   }
 
-  section(title, rows)
+  section(title, lines)
 }
 
 fn winners(findings: Findings) -> Text {

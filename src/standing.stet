@@ -1,15 +1,20 @@
 // Defines which rows of the report should be advised. Only claims use this.
-import ./definition { minutes_held, ways_for_worse_off }
-import ./handover { Comparison, Split }
+import ./advice { Row }
+import ./definition { calls_left_at_end, routine_cases, ways_for_worse_off }
+import ./handover { Split }
 import ./question { NamedPlan, Question }
+import ./switchboard { Plan }
 
-pub spec fn compares_every_plan(question: Question, comparisons: [Comparison]) -> Bool {
-  comparisons.size == question.plans.size and every position, named in question.plans {
-    comparisons[position].is_right_for(
-      question.shift(named.plan),
-      question.handovers,
-      question.goal,
-    )
+pub spec fn is_exact_row(row: Row, question: Question, plan: Plan) -> Bool {
+  row.comparison.is_right_for(question.shift(plan), question.handovers, question.goal)
+    and row.hold.is_exact_for(question.night, plan)
+    and row.calls_left.value.numerator.value() == calls_left_at_end(question.night, plan)
+    and row.calls_left.value.denominator.value() == routine_cases(question.night.quarters)
+}
+
+pub spec fn are_exact_rows(rows: [Row], question: Question) -> Bool {
+  rows.size == question.plans.size and every position, named in question.plans {
+    is_exact_row(rows[position], question, named.plan)
   }
 }
 
@@ -28,18 +33,9 @@ pub spec fn is_fairest(question: Question, chosen: NamedPlan, split: Split) -> B
   }
 }
 
-// What a row of the report is judged by, at its own fairest handover. All of a night's chances are
-// out of the same number, so these only count their ways.
-pub spec data Standing { worse_off: Int, better_off: Int, out_of: Int, minutes_held: Int }
-
-pub spec fn standings(question: Question, comparisons: [Comparison]) -> [Standing] {
-  range_list(0, min(question.plans.size, comparisons.size)).map(row => Standing {
-    worse_off: comparisons[row].fairest.fewer_ways(),
-    better_off: comparisons[row].fairest.more_ways(),
-    out_of: comparisons[row].fairest.first.out_of.value(),
-    minutes_held: minutes_held(question.night, question.plans[row].plan),
-  })
-}
+// What a plan is judged by. All of a night's chances are out of the same number, so these only
+// count their ways.
+pub spec data Standing { worse_off: Int, better_off: Int, minutes_held: Int }
 
 pub spec fn Standing.outranks(self, other: Standing) -> Bool {
   if @worse_off != other.worse_off { return @worse_off > other.worse_off }
@@ -47,37 +43,52 @@ pub spec fn Standing.outranks(self, other: Standing) -> Bool {
   @minutes_held < other.minutes_held
 }
 
-// Whether no row outranks this one, and it outranks all that come before it.
-pub spec fn ranks_first(rows: [Standing], best: Size) -> Bool {
-  best < rows.size and every position, row in rows {
-    if position < best { rows[best].outranks(row) } else { not row.outranks(rows[best]) }
+// A row is judged at its own fairest handover.
+pub spec fn standing_of(row: Row) -> Standing {
+  Standing {
+    worse_off: row.comparison.fairest.fewer_ways(),
+    better_off: row.comparison.fairest.more_ways(),
+    minutes_held: row.hold.minutes.value(),
   }
 }
 
-// Whether every row that holds calls for less than this one is worse for one of the physicians.
-pub spec fn hold_buys_something(rows: [Standing], best: Size) -> Bool {
-  best < rows.size and every row in rows {
-    if row.minutes_held < rows[best].minutes_held {
-      row.worse_off < rows[best].worse_off or row.better_off < rows[best].better_off
+// Whether no row outranks this one, and it outranks all that come before it.
+pub spec fn ranks_first(rows: [Row], best: Size) -> Bool {
+  best < rows.size and every position, row in rows {
+    if position < best {
+      standing_of(rows[best]).outranks(standing_of(row))
+    } else {
+      not standing_of(row).outranks(standing_of(rows[best]))
     }
   }
 }
 
-pub spec fn Standing.could_replace(self, chosen: Standing) -> Bool {
-  @minutes_held < chosen.minutes_held
-    and (chosen.worse_off - @worse_off) * 10_000 < @out_of
-    and (chosen.better_off - @better_off) * 10_000 < @out_of
+// Whether every row that holds calls for less than this one is worse for one of the physicians.
+pub spec fn hold_buys_something(rows: [Row], best: Size) -> Bool {
+  best < rows.size and every row in rows {
+    if standing_of(row).minutes_held < standing_of(rows[best]).minutes_held {
+      standing_of(row).worse_off < standing_of(rows[best]).worse_off
+        or standing_of(row).better_off < standing_of(rows[best]).better_off
+    }
+  }
+}
+
+pub spec fn could_replace(row: Row, chosen: Row) -> Bool {
+  (offered, wanted) = (standing_of(row), standing_of(chosen))
+  out_of = row.comparison.fairest.first.out_of.value()
+  offered.minutes_held < wanted.minutes_held
+    and (wanted.worse_off - offered.worse_off) * 10_000 < out_of
+    and (wanted.better_off - offered.better_off) * 10_000 < out_of
 }
 
 // Whether this is the row with the shortest hold, and then the first, of those that could replace
 // the best. It's none just if no row could.
-pub spec fn is_the_alternative(rows: [Standing], best: Size, alternative: Size?) -> Bool {
+pub spec fn is_the_alternative(rows: [Row], best: Size, alternative: Size?) -> Bool {
   chosen = rows.get(best) else return false
-  named = alternative else return every row in rows { not row.could_replace(chosen) }
-  named < rows.size and rows[named].could_replace(chosen) and every position, row in rows {
-    if row.could_replace(chosen) {
-      rows[named].minutes_held < row.minutes_held
-        or (rows[named].minutes_held == row.minutes_held and named <= position)
+  named = alternative else return every row in rows { not could_replace(row, chosen) }
+  named < rows.size and could_replace(rows[named], chosen) and every position, row in rows {
+    if could_replace(row, chosen) {
+      (rows[named].hold.minutes.value(), named) <= (row.hold.minutes.value(), position)
     }
   }
 }

@@ -1,43 +1,30 @@
 // Why the fairest of each plan's fairest handovers is the fairest of all.
 part of advice
 
-spec fn Row.standing(self) -> Standing {
-  Standing {
-    worse_off: @split.fewer_ways(),
-    better_off: @split.more_ways(),
-    out_of: @split.first.out_of.value(),
-    minutes_held: @hold.minutes.value(),
-  }
-}
-
 spec fn are_comparable(rows: [Row]) -> Bool {
   every one in rows {
-    every other in rows { one.split.counts_like(other.split) }
+    every other in rows { one.comparison.fairest.counts_like(other.comparison.fairest) }
   }
 }
 
-proof fn rows_have_their_standings(question: Question, comparisons: [Comparison], rows: [Row]) {
-  require compares_every_plan(question, comparisons) and rows.size == comparisons.size
-  require every position, row in rows {
-    row.split == comparisons[position].fairest
-      and row.hold.is_exact_for(question.night, question.plans[position].plan)
-  }
-
+proof fn exact_rows_are_comparable(question: Question, rows: [Row]) {
+  require are_exact_rows(rows, question)
   claim are_comparable(rows)
-  claim rows.map(row => row.standing()) == standings(question, comparisons)
 
   prove every position, row in rows {
-    row.split.is_exact_for(question.shift(question.plans[position].plan), question.goal)
+    row.comparison.fairest.is_exact_for(
+      question.shift(question.plans[position].plan),
+      question.goal,
+    )
   }
 }
 
-proof fn fairest_of_the_fairest(question: Question, comparisons: [Comparison], best: Size) {
-  require compares_every_plan(question, comparisons) and best < comparisons.size
-  require ranks_first(standings(question, comparisons), best)
-  claim is_fairest(question, question.plans[best], comparisons[best].fairest)
+proof fn fairest_of_the_fairest(question: Question, rows: [Row], best: Size) {
+  require are_exact_rows(rows, question) and ranks_first(rows, best)
+  claim is_fairest(question, question.plans[best], rows[best].comparison.fairest)
 
   whole = question.shift(question.plans[best].plan)
-  chosen = comparisons[best].fairest
+  chosen = rows[best].comparison.fairest
   prove chosen.is_exact_for(whole, question.goal)
   prove every position, other in question.plans {
     every time in question.handovers {
@@ -46,9 +33,8 @@ proof fn fairest_of_the_fairest(question: Question, comparisons: [Comparison], b
     }
   } by {
     rival = question.shift(other.plan)
-    fairest_has_most_ways(comparisons[position], rival, question.handovers, question.goal)
-    prove standings(question, comparisons)[position].worse_off
-      <= standings(question, comparisons)[best].worse_off
+    fairest_has_most_ways(rows[position].comparison, rival, question.handovers, question.goal)
+    prove standing_of(rows[position]).worse_off <= standing_of(rows[best]).worse_off
   }
 }
 
