@@ -2,25 +2,26 @@
 import cli
 import io
 import system
+import ./answer
 import ./interpret
 import ./night
 import ./options { InvalidOption, Options }
 import ./report
 
-fn answer(options: Options) -> Text {
+fn report_for(options: Options) -> Text {
   // The report is about the night that was read, with the options just as they were given.
-  claim before report.write(question, _) {
-    any interpret.question_about(given, forecast) returned asked {
-      asked == question and given == options and night.parse returned forecast
+  claim before answer.work_out(question) {
+    any interpret.question_about(given, forecast) returned interpreted {
+      interpreted == question and given == options and night.parse returned forecast
     }
   }
 
+  claim before report.write(answered, _) { answer.work_out returned answered }
+
   bytes = io.reader_or_stdin(options.file.path()).read_all()
   text = bytes.utf8() else fail night.InvalidNight { message: "it isn't UTF-8 text" }
-  report.write(
-    interpret.question_about(options, night.parse(text)),
-    if options.exact { :exact } else { :rounded },
-  )
+  question = interpret.question_about(options, night.parse(text))
+  report.write(answer.work_out(question), if options.exact { :exact } else { :rounded })
 }
 
 fn report_error(exit_code: u8, message: Str) -> u8 {
@@ -37,14 +38,14 @@ fn print_output(text: Str) -> u8 {
 }
 
 fn main() -> u8 {
-  claim before answer(given) { cli.read<Options>(_, _, _, _, _) returned given }
+  claim before report_for(given) { cli.read<Options>(_, _, _, _, _) returned given }
 
   options = cli.read<Options>("unbroken", reject_repeats: true, prints_help: false) catch e {
     if e.reason is :help { return print_output(e.help.map(line => "{line}\n").join("")) }
     return cli.report(e)
   }
 
-  text = answer(options) catch e {
+  text = report_for(options) catch e {
     return match e {
       night.InvalidNight(invalid) => report_error(1, "{options.file.text()}: {invalid.message}")
       InvalidOption(invalid) => report_error(2, invalid.message)

@@ -1,6 +1,7 @@
-// Answers the scheduler's question, as text.
+// Writes the answer to the scheduler's question as text.
 import unicode
 import ./advice { Advice, Row }
+import ./answer { Answer }
 import ./clock { duration, minutes_per_quarter }
 import ./figure { Style }
 import ./handover { Comparison, Split }
@@ -8,38 +9,17 @@ import ./odds
 import ./question { NamedPlan, Question }
 import ./search { Findings }
 import ./standing { are_exact_rows, is_fairest }
-import ./switchboard { keeps_quiet }
 
-// Compares the plans, along with any search's winners, and then goes into detail on the fairest
-// one.
-pub fn write(asked: Question, style: Style) -> Text {
-  proved require asked.keeps_quiet()
+// Sums up each plan, and then goes into detail on the fairest one.
+pub fn write(answer: Answer, style: Style) -> Text {
+  claim before winners(named) { answer.findings == named }
 
-  // No plan that's compared, winner or not, puts a routine call through inside the quiet hours.
-  claim before advice.advise(compared) {
-    every named in compared.plans { keeps_quiet(named.plan.routings, asked.quiet) }
-  }
-
-  // What's compared is what was asked for, with the winners of the search that was asked for.
-  claim before advice.advise(compared) {
-    if asked.search is some(wanted) {
-      compared == search.run(asked, wanted).added_to(asked)
-    } else {
-      compared == asked
-    }
-  }
-
-  claim before winners(named) {
-    asked.search is some(wanted) and named == search.run(asked, wanted)
-  }
-
-  findings = asked.search.map(wanted => search.run(asked, wanted))
-  question = findings?.added_to(asked) else asked
-  Advice { rows, best, alternative } = advice.advise(question)
+  question = answer.question
+  Advice { rows, best, alternative } = answer.advice
   plan = question.plans[best]
 
   var sections: List<Text> = [summary(question, rows, style)]
-  if findings is some(found) { sections.push(winners(found)) }
+  if answer.findings is some(found) { sections.push(winners(found)) }
 
   var advised = verdict(question, plan, rows[best].comparison.fairest, style)
   if alternative is some(row) {
