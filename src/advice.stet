@@ -2,8 +2,9 @@
 part proofs/advice
 
 import ./definition { ways_for_worse_off }
+import ./fairness { compare_plans }
 import ./figure { Figure }
-import ./handover { Comparison, Split }
+import ./handover { Comparison }
 import ./hold { Hold }
 import ./question { Question }
 import ./shift { Shift }
@@ -49,18 +50,14 @@ fn row_for(question: Question, plan: Plan) -> Row {
 }
 
 fn Row.beats(self, other: Row) -> Bool {
-  claim if @comparison.fairest.counts_like(other.comparison.fairest) {
-    result == standing_of(self).outranks(standing_of(other))
-  }
+  claim result == standing_of(self).outranks(standing_of(other))
 
-  if @comparison.fairest.is_fairer_than(other.comparison.fairest) { return true }
-  not other.comparison.fairest.is_fairer_than(@comparison.fairest)
-    and @hold.is_shorter_than(other.hold)
+  (mine, theirs) = (@comparison.fairest.fairness(), other.comparison.fairest.fairness())
+  compare_plans(mine, @hold, theirs, other.hold) > 0
 }
 
 fn find_best(rows: [Row]) -> Size {
   require not rows.is_empty()
-  proved require are_comparable(rows)
   claim ranks_first(rows, result)
 
   var best = 0
@@ -72,13 +69,12 @@ fn find_best(rows: [Row]) -> Size {
 }
 
 fn Row.could_replace(self, chosen: Row) -> Bool {
-  claim if @comparison.fairest.counts_like(chosen.comparison.fairest) {
-    result == standing.could_replace(self, chosen)
-  }
+  claim if @out_of() == chosen.out_of() { result == standing.could_replace(self, chosen) }
 
+  (offered, wanted) = (@comparison.fairest, chosen.comparison.fairest)
   @hold.is_shorter_than(chosen.hold)
-    and @comparison.fairest.worse_off().nearly_reaches(chosen.comparison.fairest.worse_off())
-    and @comparison.fairest.better_off().nearly_reaches(chosen.comparison.fairest.better_off())
+    and offered.worse_off().nearly_reaches(wanted.worse_off())
+    and offered.better_off().nearly_reaches(wanted.better_off())
 }
 
 fn find_alternative(rows: [Row], best: Size) -> Size? {

@@ -4,7 +4,7 @@ import ./figure { Figure }
 import ./fraction { Fraction }
 
 // Something happens in `ways` of `out_of` equally likely cases. The fraction isn't reduced, so
-// compare two with `compare`, and not with `==`.
+// that all the odds for one night are out of the same number.
 pub data Chance { ways: Nat, out_of: Nat } where not out_of.is_zero() and ways.compare(out_of) <= 0
 
 // Returns the fraction in its lowest terms, or none if it isn't from 0 to 1.
@@ -35,17 +35,6 @@ pub fn Chance.ways_that(self, happens: Bool) -> Nat {
   @out_of.checked_sub(@ways) else panic("a chance is at most one")
 }
 
-// Returns -1, 0 or 1, as this chance is less than, equal to or greater than the other.
-pub fn Chance.compare(self, other: Chance) -> Int {
-  claim (result <= 0) == @is_at_most(other) and (result >= 0) == other.is_at_most(self)
-  claim if @out_of.value() == other.out_of.value() {
-    (result <= 0) == (@ways.value() <= other.ways.value())
-      and (result >= 0) == (@ways.value() >= other.ways.value())
-  }
-
-  @ways.mul(other.out_of).compare(other.ways.mul(@out_of))
-}
-
 // Whether this is less than 1/10,000 below the other, or isn't below it at all.
 pub fn Chance.nearly_reaches(self, other: Chance) -> Bool {
   claim if @out_of.value() == other.out_of.value() {
@@ -55,15 +44,6 @@ pub fn Chance.nearly_reaches(self, other: Chance) -> Bool {
   scale = Nat.from_u64(10_000)
   raised = @ways.mul(scale).add(@out_of)
   raised.mul(other.out_of).compare(other.ways.mul(scale).mul(@out_of)) > 0
-}
-
-pub spec fn Chance.is_at_most(self, other: Chance) -> Bool {
-  @ways.value() * other.out_of.value() <= other.ways.value() * @out_of.value()
-}
-
-pub proof fn order_is_transitive(low: Chance, middle: Chance, high: Chance) {
-  require low.is_at_most(middle) and middle.is_at_most(high)
-  claim low.is_at_most(high)
 }
 
 pub fn Chance.figure(self) -> Figure {

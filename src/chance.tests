@@ -61,12 +61,6 @@ test "a chance is shown the same, however large its terms" (for_it: u16, against
   expect large.figure().show(:rounded) == model.percentage(ways, out_of)
 }
 
-test "chances compare by their value" {
-  expect read("1/3").compare(read("0.33333333333333333333")) == 1
-  expect read("2/7").compare(read("1/3")) == -1
-  expect Chance { ways: Nat.from_u64(2), out_of: Nat.from_u64(4) }.compare(read("1/2")) == 0
-}
-
 test "a chance nearly reaches another that's less than 1/10,000 above it" {
   expect read(each("1", "1/2", "0.49990000000000000000001")).nearly_reaches(read("1/2"))
   expect not read(each("0", "0.4999")).nearly_reaches(read("1/2"))

@@ -1,11 +1,20 @@
+import big { Nat }
 import ./chance
+import ./fraction { quotient }
 import ./helpers { repeated, simple_shift }
+
+// Like a night's chances, these are all out of the same number.
+fn over_common_denominator(text: Str) -> Chance {
+  given = chance.parse(text) else panic("{text} is a chance")
+  out_of = Nat.from_u64(30).pow(20)
+  Chance { ways: given.ways.mul(quotient(out_of, given.out_of)), out_of }
+}
 
 fn split(first: Str, second: Str) -> Split {
   Split {
     handover: 1,
-    first: chance.parse(first) else panic("{first} is a chance"),
-    second: chance.parse(second) else panic("{second} is a chance"),
+    first: over_common_denominator(first),
+    second: over_common_denominator(second),
   }
 }
 

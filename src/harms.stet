@@ -142,6 +142,13 @@ proof fn held_calls_are_left(shift: Shift, calls: [Calls]) {
   if calls.size > 0 { held_calls_are_left(shift, calls[..calls.size - 1]) }
 }
 
+// No plan or physician is favored by how the ways are counted. All of a night's chances are out of
+// the same number, so the one with more ways is the greater.
+pub proof fn chances_are_counted_alike(one: Shift, other: Shift, offset: Int) {
+  require one.night == other.night
+  claim ways_in_all(one, offset) == ways_in_all(other, offset)
+}
+
 // No plan's average hold exceeds a limit that it keeps.
 pub proof fn average_hold_keeps_limit(night: Night, plan: Plan, limit: Int) {
   require plan.routings.size == night.quarters.size and keeps_limit(plan.routings, limit)

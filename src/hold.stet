@@ -73,8 +73,11 @@ pub fn Hold.is_at_most(self, average: Minutes) -> Bool {
   @minutes.compare(@calls.mul(Nat.from_u64(u64(average)))) <= 0
 }
 
-// The other has to be for the same night.
-pub fn Hold.is_shorter_than(self, other: Hold) -> Bool { @minutes.compare(other.minutes) < 0 }
+// Returns -1, 0 or 1, as this is shorter than the other, as long or longer. The other has to be for
+// the same night.
+pub fn Hold.compare(self, other: Hold) -> Int { @minutes.compare(other.minutes) }
+
+pub fn Hold.is_shorter_than(self, other: Hold) -> Bool { @compare(other) < 0 }
 
 // The average. Where no routine call is possible, no minutes are held, and it's zero.
 pub fn Hold.figure(self) -> Figure {

@@ -5,6 +5,7 @@ import ./definition {
 }
 import ./question { NamedPlan, Question, Search }
 import ./search { Staffing }
+import ./standing { Standing }
 import ./switchboard { Plan }
 
 // Whether this is the plan with these rounds, and it keeps the limit, the count, --keep and
@@ -22,13 +23,11 @@ pub spec fn is_searched(search: Search, rounds: [Size], plan: Plan) -> Bool {
     and plan.limit == search.rules.limit
 }
 
-// What a plan is judged by, with the most important first.
-pub spec data Merit { worse_off: Int, better_off: Int, minutes_held: Int, rounds: List<Size> }
+// A search judges a plan as the report does, and settles any tie by its rounds.
+pub spec data Merit { standing: Standing, rounds: List<Size> }
 
 pub spec fn Merit.outranks(self, other: Merit) -> Bool {
-  if @worse_off != other.worse_off { return @worse_off > other.worse_off }
-  if @better_off != other.better_off { return @better_off > other.better_off }
-  if @minutes_held != other.minutes_held { return @minutes_held < other.minutes_held }
+  if @standing != other.standing { return @standing.outranks(other.standing) }
   if @rounds.size != other.rounds.size { return @rounds.size < other.rounds.size }
   @rounds < other.rounds
 }
@@ -50,7 +49,10 @@ pub spec fn ways_for_each(question: Question, plan: Plan, staffing: Staffing) ->
 
 pub spec fn merit(question: Question, rounds: [Size], plan: Plan, staffing: Staffing) -> Merit {
   (worse_off, better_off) = ways_for_each(question, plan, staffing)
-  Merit { worse_off, better_off, minutes_held: minutes_held(question.night, plan), rounds }
+  Merit {
+    standing: Standing { worse_off, better_off, minutes_held: minutes_held(question.night, plan) },
+    rounds,
+  }
 }
 
 // Whether no plan that could win outranks this merit, with this staffing.

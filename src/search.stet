@@ -6,6 +6,8 @@ import parallel
 import ./candidates { Obstacle, Rules }
 import ./clock { Minutes, Times, minutes_per_quarter }
 import ./definition { Progress, after_quarter, bedtime, ways_to_rest, weight }
+import ./fairness { Fairness, compare_plans }
+import ./handover { split_at }
 import ./hold { Hold }
 import ./night { Night }
 import ./odds
@@ -13,6 +15,7 @@ import ./options { InvalidOption }
 import ./question { NamedPlan, Question, Search }
 import ./ranking { Merit, could_win, is_named_for, is_searched, is_unbeaten, merit, ways_for_each }
 import ./shift { Shift }
+import ./standing { Standing }
 import ./switchboard { Calls, Plan, keeps_quiet }
 
 const most_plans = 20_000
@@ -124,13 +127,15 @@ fn in_tie_order(take entrants: List<Entrant>) -> List<Entrant> {
   claim every entrant in result { (old entrants).has(entrant) }
   claim every entrant in old entrants { result.has(entrant) }
 
-  entrants.sort_with((one, other) => one.wins_tie_with(other))
+  level = Fairness { worse_off: Nat.zero(), better_off: Nat.zero() }
+  entrants.sort_with((one, other) => one.beats(level, other, level))
   entrants
 }
 
-fn Entrant.wins_tie_with(self, other: Entrant) -> Bool {
-  by_hold = @hold.minutes.compare(other.hold.minutes)
-  if by_hold != 0 { return by_hold < 0 }
+// Whether this would beat the other, if each were as fair as is given.
+fn Entrant.beats(self, fairness: Fairness, other: Entrant, others_fairness: Fairness) -> Bool {
+  order = compare_plans(fairness, @hold, others_fairness, other.hold)
+  if order != 0 { return order > 0 }
 
   (mine, theirs) = (@rounds, other.rounds)
   if mine.size != theirs.size { mine.size < theirs.size } else { mine < theirs }
@@ -152,42 +157,28 @@ fn Entrant.named(self, question: Question) -> NamedPlan {
 // One physician takes the whole night, or two hand over at this offset.
 pub type Staffing = alone | handover(Size)
 
-// The ways that each physician can meet the goal. All of a night's chances are out of the same
-// number, so there's no need to divide. A physician who is alone is both of these.
-data Rest { worse_off: Nat, better_off: Nat }
+// A physician who is alone counts as both the worse-off one and the other.
+fn fairness_with(question: Question, plan: Plan, staffing: Staffing) -> Fairness {
+  claim (result.worse_off.value(), result.better_off.value())
+    == ways_for_each(question, plan, staffing)
 
-fn rest_with(question: Question, plan: Plan, staffing: Staffing) -> Rest {
-  claim result.ways() == ways_for_each(question, plan, staffing)
-
-  (whole, goal) = (question.shift(plan), question.goal)
-  :handover(offset) = staffing else {
-    alone = odds.chance_of_rest(whole, goal).ways
-    return Rest { worse_off: alone, better_off: alone }
-  }
-
-  first = odds.chance_of_rest(whole.with_duty(:until(offset)), goal).ways
-  second = odds.chance_of_rest(whole.with_duty(:from(offset)), goal).ways
-  if first.compare(second) <= 0 {
-    Rest { worse_off: first, better_off: second }
-  } else {
-    Rest { worse_off: second, better_off: first }
+  whole = question.shift(plan)
+  match staffing {
+    :handover(offset) => split_at(whole, offset, question.goal).fairness()
+    :alone => {
+      ways = odds.chance_of_rest(whole, question.goal).ways
+      Fairness { worse_off: ways, better_off: ways }
+    }
   }
 }
 
-// Returns -1, 0 or 1, as this is worse than the other, as good or better.
-fn Rest.compare(self, other: Rest) -> Int {
-  order = @worse_off.compare(other.worse_off)
-  if order != 0 { order } else { @better_off.compare(other.better_off) }
-}
+data Score { entrant: Entrant, fairness: Fairness }
 
-data Score { entrant: Entrant, rest: Rest }
+// Whether this entrant would win, if it were this fair.
+fn Score.loses_to(self, entrant: Entrant, fairness: Fairness) -> Bool {
+  claim result == Score { entrant, fairness }.merit().outranks(@merit())
 
-// Whether this entrant would win, if it gave the physicians this rest.
-fn Score.loses_to(self, entrant: Entrant, rest: Rest) -> Bool {
-  claim result == Score { entrant, rest }.merit().outranks(@merit())
-
-  by_rest = rest.compare(@rest)
-  if by_rest != 0 { by_rest > 0 } else { entrant.wins_tie_with(@entrant) }
+  entrant.beats(fairness, @entrant, @fairness)
 }
 
 fn best_with(question: Question, entrants: [Entrant], staffing: Staffing) -> Score {
@@ -195,8 +186,9 @@ fn best_with(question: Question, entrants: [Entrant], staffing: Staffing) -> Sco
   claim result.is_earned(question, entrants, staffing)
   claim result.holds_off(question, entrants, staffing)
 
-  rests = parallel.map(entrants, entrant => rest_with(question, entrant.plan, staffing))
-  scores = List.filled_by(entrants.size, at => Score { entrant: entrants[at], rest: rests[at] })
+  results = parallel.map(entrants, entrant => fairness_with(question, entrant.plan, staffing))
+  scores =
+    List.filled_by(entrants.size, at => Score { entrant: entrants[at], fairness: results[at] })
 
   var best = 0
   for position, score in scores {
@@ -204,7 +196,7 @@ fn best_with(question: Question, entrants: [Entrant], staffing: Staffing) -> Sco
       not earlier.merit().outranks(scores[best].merit())
     }
 
-    if scores[best].loses_to(score.entrant, score.rest) { best = position }
+    if scores[best].loses_to(score.entrant, score.fairness) { best = position }
   }
 
   prove every position, entrant in entrants {
@@ -214,8 +206,8 @@ fn best_with(question: Question, entrants: [Entrant], staffing: Staffing) -> Sco
   scores[best]
 }
 
-// The rest that urgent calls alone would leave with this handover, which no plan can improve on.
-data Ceiling { handover: Size, rest: Rest }
+// How fair this handover would be with urgent calls alone, which no plan can improve on.
+data Ceiling { handover: Size, fairness: Fairness }
 
 fn find_ceilings(question: Question) -> List<Ceiling> {
   claim every ceiling in result {
@@ -229,7 +221,7 @@ fn find_ceilings(question: Question) -> List<Ceiling> {
   undisturbed = Plan.holding_all_night(question.night.quarters.size)
   ceilings = parallel.map(question.handovers, handover => Ceiling {
     handover,
-    rest: rest_with(question, undisturbed, :handover(handover)),
+    fairness: fairness_with(question, undisturbed, :handover(handover)),
   })
 
   prove every ceiling in ceilings { ceiling.holds_for(question) } by {
@@ -260,7 +252,7 @@ fn batches_by_promise(ceilings: [Ceiling], entrant_count: Size) -> List<Batch> {
     from = until
   }
 
-  batches.sort_with((one, other) => one.ceiling.rest.compare(other.ceiling.rest) > 0)
+  batches.sort_with((one, other) => one.ceiling.fairness.compare(other.ceiling.fairness) > 0)
   batches
 }
 
@@ -304,9 +296,9 @@ fn Score.after_batch(take self, question: Question, entrants: [Entrant], batch: 
   claim result.holds_off_batch(question, entrants, batch)
 
   Batch { ceiling, from, until } = batch
-  hopeful = entrants[from..until].filter(entrant => @loses_to(entrant, ceiling.rest))
+  hopeful = entrants[from..until].filter(entrant => @loses_to(entrant, ceiling.fairness))
   if hopeful.is_empty() { return self }
 
   rival = best_with(question, hopeful, :handover(ceiling.handover))
-  if @loses_to(rival.entrant, rival.rest) { rival } else { self }
+  if @loses_to(rival.entrant, rival.fairness) { rival } else { self }
 }

@@ -1,9 +1,19 @@
-// Defines which rows of the report should be advised. Only claims use this.
+// Defines how plans rank, and which rows of the report should be advised. Only claims use this.
 import ./advice { Row }
 import ./definition { calls_left_at_end, routine_cases, ways_for_worse_off }
 import ./handover { Split }
 import ./question { NamedPlan, Question }
 import ./switchboard { Plan }
+
+// What a plan is judged by. All of a night's chances are out of the same number, so these only
+// count their ways.
+pub spec data Standing { worse_off: Int, better_off: Int, minutes_held: Int }
+
+pub spec fn Standing.outranks(self, other: Standing) -> Bool {
+  if @worse_off != other.worse_off { return @worse_off > other.worse_off }
+  if @better_off != other.better_off { return @better_off > other.better_off }
+  @minutes_held < other.minutes_held
+}
 
 pub spec fn is_exact_row(row: Row, question: Question, plan: Plan) -> Bool {
   row.comparison.is_right_for(question.shift(plan), question.handovers, question.goal)
@@ -31,16 +41,6 @@ pub spec fn is_fairest(question: Question, chosen: NamedPlan, split: Split) -> B
         <= ways_for_worse_off(whole, split.handover, question.goal)
     }
   }
-}
-
-// What a plan is judged by. All of a night's chances are out of the same number, so these only
-// count their ways.
-pub spec data Standing { worse_off: Int, better_off: Int, minutes_held: Int }
-
-pub spec fn Standing.outranks(self, other: Standing) -> Bool {
-  if @worse_off != other.worse_off { return @worse_off > other.worse_off }
-  if @better_off != other.better_off { return @better_off > other.better_off }
-  @minutes_held < other.minutes_held
 }
 
 // A row is judged at its own fairest handover.

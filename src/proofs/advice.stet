@@ -1,9 +1,11 @@
 // Why the fairest of each plan's fairest handovers is the fairest of all.
 part of advice
 
+spec fn Row.out_of(self) -> Int { @comparison.fairest.first.out_of.value() }
+
 spec fn are_comparable(rows: [Row]) -> Bool {
   every one in rows {
-    every other in rows { one.comparison.fairest.counts_like(other.comparison.fairest) }
+    every other in rows { one.out_of() == other.out_of() }
   }
 }
 
@@ -40,16 +42,8 @@ proof fn fairest_of_the_fairest(question: Question, rows: [Row], best: Size) {
 
 proof fn fairest_has_most_ways(comparison: Comparison, whole: Shift, handovers: [Size], goal: Int) {
   require comparison.is_right_for(whole, handovers, goal)
-  claim every position, time in handovers {
+  claim every time in handovers {
     ways_for_worse_off(whole, time, goal)
       <= ways_for_worse_off(whole, comparison.fairest.handover, goal)
-  } by {
-    fairness_in_ways(comparison.fairest, comparison.splits[position])
   }
-}
-
-// All of a night's chances are out of the same number, so the greater one has more ways.
-proof fn fairness_in_ways(fairer: Split, other: Split) {
-  require fairer.is_as_fair_as(other) and fairer.counts_like(other)
-  claim other.fewer_ways() <= fairer.fewer_ways()
 }

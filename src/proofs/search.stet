@@ -53,15 +53,8 @@ proof fn listed_are_entrants(
   }
 }
 
-spec fn Rest.ways(self) -> (Int, Int) { (@worse_off.value(), @better_off.value()) }
-
 spec fn Score.merit(self) -> Merit {
-  Merit {
-    worse_off: @rest.worse_off.value(),
-    better_off: @rest.better_off.value(),
-    minutes_held: @entrant.hold.minutes.value(),
-    rounds: @entrant.rounds,
-  }
+  Merit { standing: @fairness.standing(@entrant.hold), rounds: @entrant.rounds }
 }
 
 // Whether this is the true score of a plan that could win.
@@ -76,7 +69,10 @@ spec fn suit_night(entrants: [Entrant], question: Question) -> Bool {
 
 spec fn Entrant.merit_with(self, question: Question, staffing: Staffing) -> Merit {
   (worse_off, better_off) = ways_for_each(question, @plan, staffing)
-  Merit { worse_off, better_off, minutes_held: @hold.minutes.value(), rounds: @rounds }
+  Merit {
+    standing: Standing { worse_off, better_off, minutes_held: @hold.minutes.value() },
+    rounds: @rounds,
+  }
 }
 
 // Whether this is what one of these entrants scores with this staffing.
@@ -174,8 +170,8 @@ proof fn best_for_two_wins(best: Score, entrants: [Entrant], question: Question,
 spec fn Ceiling.holds_for(self, question: Question) -> Bool {
   every plan: Plan {
     if plan.routings.size == question.night.quarters.size {
-      ways_for_each(question, plan, :handover(@handover)).0 <= @rest.worse_off.value()
-        and ways_for_each(question, plan, :handover(@handover)).1 <= @rest.better_off.value()
+      ways_for_each(question, plan, :handover(@handover)).0 <= @fairness.worse_off.value()
+        and ways_for_each(question, plan, :handover(@handover)).1 <= @fairness.better_off.value()
     }
   }
 }
