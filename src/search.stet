@@ -50,7 +50,7 @@ pub fn run(question: Question, search: Search) -> Findings {
 
   weights = hold.weights(question.night)
   searched = parallel.map(all_rounds, rounds => enter(search.rules, weights, rounds))
-  prove every entrant in searched { entrant.is_right_for(question, search) }
+  prove every entrant in searched { entrant.has_true_plan_and_hold(question, search) }
   entrants = in_tie_order(able_to_win(searched, search.max_average))
   proof listed_are_entrants(all_rounds, searched, entrants, question, search)
 

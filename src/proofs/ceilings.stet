@@ -2,7 +2,7 @@
 part of search
 
 // Whether no plan leaves either physician more ways to rest than this, with this handover.
-spec fn Ceiling.holds_for(self, question: Question) -> Bool {
+spec fn Ceiling.bounds_every_plan(self, question: Question) -> Bool {
   every plan: Plan {
     if plan.routings.size == question.night.quarters.size {
       ways_for_each(question, plan, :handover(@handover)).0 <= @fairness.worse_off.value()
@@ -50,19 +50,23 @@ proof fn routine_calls_never_help(
     <= ways_to_rest(Shift { ..shift, plan: undisturbed }, offset, rested, goal)
   decreases shift.night.quarters.size - offset
 
-  quiet = Shift { ..shift, plan: undisturbed }
+  without_routine = Shift { ..shift, plan: undisturbed }
   if shift.night.quarters.get(offset) is some(forecast) {
     prove every calls: Calls {
       weight(forecast, calls)
           * ways_to_rest(shift, offset + 1, after_quarter(shift, offset, tired, calls), goal)
-        <= weight(forecast, calls)
-          * ways_to_rest(quiet, offset + 1, after_quarter(quiet, offset, rested, calls), goal)
+        <= weight(forecast, calls) * ways_to_rest(
+          without_routine,
+          offset + 1,
+          after_quarter(without_routine, offset, rested, calls),
+          goal,
+        )
     } by {
       routine_calls_never_help(
         shift,
         undisturbed,
         offset + 1,
-        after_quarter(quiet, offset, rested, calls),
+        after_quarter(without_routine, offset, rested, calls),
         after_quarter(shift, offset, tired, calls),
         goal,
       )

@@ -1,14 +1,15 @@
 // Why the best of the entrants' scores is the winner's, even though some are never worked out.
 part of search
 
-spec fn Entrant.is_right_for(self, question: Question, search: Search) -> Bool {
+// Whether the search allows these rounds, and the plan and the hold are the ones that they give.
+spec fn Entrant.has_true_plan_and_hold(self, question: Question, search: Search) -> Bool {
   is_searched(search, @rounds, @plan) and @hold.is_exact_for(question.night, @plan)
 }
 
 // Whether these are just the plans that could win.
 spec fn are_entrants(entrants: [Entrant], question: Question, search: Search) -> Bool {
   are_eligible = every entrant in entrants {
-    entrant.is_right_for(question, search)
+    entrant.has_true_plan_and_hold(question, search)
       and could_win(question, search, entrant.rounds, entrant.plan)
   }
 
@@ -34,7 +35,7 @@ proof fn listed_are_entrants(
   }
 
   require searched.size == all_rounds.size and every position, entrant in searched {
-    entrant.rounds == all_rounds[position] and entrant.is_right_for(question, search)
+    entrant.rounds == all_rounds[position] and entrant.has_true_plan_and_hold(question, search)
   }
 
   require every entrant in entrants { searched.has(entrant) }
@@ -58,7 +59,12 @@ spec fn Score.merit(self) -> Merit {
 }
 
 // Whether this is the true score of a plan that could win.
-spec fn Score.is_right_for(self, question: Question, search: Search, staffing: Staffing) -> Bool {
+spec fn Score.is_merit_of_possible_winner(
+  self,
+  question: Question,
+  search: Search,
+  staffing: Staffing,
+) -> Bool {
   could_win(question, search, @entrant.rounds, @entrant.plan)
     and @merit() == merit(question, @entrant.rounds, @entrant.plan, staffing)
 }
@@ -76,25 +82,44 @@ spec fn Entrant.merit_with(self, question: Question, staffing: Staffing) -> Meri
 }
 
 // Whether this is what one of these entrants scores with this staffing.
-spec fn Score.is_earned(self, question: Question, entrants: [Entrant], staffing: Staffing) -> Bool {
+spec fn Score.is_scored_with(
+  self,
+  question: Question,
+  entrants: [Entrant],
+  staffing: Staffing,
+) -> Bool {
   entrants.has(@entrant) and @merit() == @entrant.merit_with(question, staffing)
 }
 
-// Whether it's that with one of the question's handovers.
-spec fn Score.is_achieved(self, question: Question, entrants: [Entrant]) -> Bool {
-  any fairest in question.handovers { @is_earned(question, entrants, :handover(fairest)) }
+// Whether this is what one of these entrants scores with one of the question's handovers.
+spec fn Score.is_scored_with_some_handover(self, question: Question, entrants: [Entrant]) -> Bool {
+  any fairest in question.handovers { @is_scored_with(question, entrants, :handover(fairest)) }
 }
 
 // Whether none of these entrants outranks this score, with this staffing.
-spec fn Score.holds_off(self, question: Question, entrants: [Entrant], staffing: Staffing) -> Bool {
+spec fn Score.is_unbeaten_among(
+  self,
+  question: Question,
+  entrants: [Entrant],
+  staffing: Staffing,
+) -> Bool {
   every entrant in entrants {
     not entrant.merit_with(question, staffing).outranks(@merit())
   }
 }
 
-spec fn Score.holds_off_batch(self, question: Question, entrants: [Entrant], batch: Batch) -> Bool {
+spec fn Score.is_unbeaten_in_batch(
+  self,
+  question: Question,
+  entrants: [Entrant],
+  batch: Batch,
+) -> Bool {
   batch.until <= entrants.size
-    and @holds_off(question, entrants[batch.from..batch.until], :handover(batch.ceiling.handover))
+    and @is_unbeaten_among(
+      question,
+      entrants[batch.from..batch.until],
+      :handover(batch.ceiling.handover),
+    )
 }
 
 // Whether each of the first `count` entrants is in a batch with this handover.
@@ -106,16 +131,16 @@ spec fn cover(batches: [Batch], handover: Size, count: Int) -> Bool {
   }
 }
 
-proof fn better_holds_off(
+proof fn better_score_is_unbeaten_too(
   better: Score,
   score: Score,
   question: Question,
   entrants: [Entrant],
   batch: Batch,
 ) {
-  require score.holds_off_batch(question, entrants, batch)
+  require score.is_unbeaten_in_batch(question, entrants, batch)
     and not score.merit().outranks(better.merit())
-  claim better.holds_off_batch(question, entrants, batch)
+  claim better.is_unbeaten_in_batch(question, entrants, batch)
 }
 
 proof fn batches_cover(
@@ -126,8 +151,8 @@ proof fn batches_cover(
   handover: Size,
 ) {
   require cover(batches, handover, entrants.size)
-  require every batch in batches { best.holds_off_batch(question, entrants, batch) }
-  claim best.holds_off(question, entrants, :handover(handover))
+  require every batch in batches { best.is_unbeaten_in_batch(question, entrants, batch) }
+  claim best.is_unbeaten_among(question, entrants, :handover(handover))
 }
 
 proof fn best_of_all_is_unbeaten(
@@ -137,14 +162,16 @@ proof fn best_of_all_is_unbeaten(
   search: Search,
   staffing: Staffing,
 ) {
-  require are_entrants(entrants, question, search) and best.holds_off(question, entrants, staffing)
+  require are_entrants(entrants, question, search)
+    and best.is_unbeaten_among(question, entrants, staffing)
   claim is_unbeaten(best.merit(), question, search, staffing)
 }
 
 proof fn best_alone_wins(best: Score, entrants: [Entrant], question: Question, search: Search) {
-  require are_entrants(entrants, question, search) and best.is_earned(question, entrants, :alone)
-  require best.holds_off(question, entrants, :alone)
-  claim best.is_right_for(question, search, :alone)
+  require are_entrants(entrants, question, search)
+    and best.is_scored_with(question, entrants, :alone)
+  require best.is_unbeaten_among(question, entrants, :alone)
+  claim best.is_merit_of_possible_winner(question, search, :alone)
   claim is_unbeaten(best.merit(), question, search, :alone)
   claim keeps_quiet(best.entrant.plan.routings, search.rules.quiet)
 
@@ -152,10 +179,14 @@ proof fn best_alone_wins(best: Score, entrants: [Entrant], question: Question, s
 }
 
 proof fn best_for_two_wins(best: Score, entrants: [Entrant], question: Question, search: Search) {
-  require are_entrants(entrants, question, search) and best.is_achieved(question, entrants)
-  require every other in question.handovers { best.holds_off(question, entrants, :handover(other)) }
+  require are_entrants(entrants, question, search)
+    and best.is_scored_with_some_handover(question, entrants)
+  require every other in question.handovers {
+    best.is_unbeaten_among(question, entrants, :handover(other))
+  }
+
   claim any fairest in question.handovers {
-    best.is_right_for(question, search, :handover(fairest))
+    best.is_merit_of_possible_winner(question, search, :handover(fairest))
   }
 
   claim keeps_quiet(best.entrant.plan.routings, search.rules.quiet)

@@ -31,8 +31,10 @@ fn batches_by_promise(ceilings: [Ceiling], entrant_count: Size) -> List<Batch> {
 // the most work when the entrants are in the order in which they'd win a tie.
 fn best_for_two(question: Question, entrants: [Entrant]) -> Score {
   proved require suit_night(entrants, question)
-  claim result.is_achieved(question, entrants)
-  claim every other in question.handovers { result.holds_off(question, entrants, :handover(other)) }
+  claim result.is_scored_with_some_handover(question, entrants)
+  claim every other in question.handovers {
+    result.is_unbeaten_among(question, entrants, :handover(other))
+  }
 
   batches = batches_by_promise(find_ceilings(question), entrants.size)
 
@@ -41,17 +43,21 @@ fn best_for_two(question: Question, entrants: [Entrant]) -> Score {
   var best =
     best_with(question, entrants[first.from..first.until], :handover(first.ceiling.handover))
   for position in 1..batches.size {
-    invariant every done in batches[..position] { best.holds_off_batch(question, entrants, done) }
+    invariant every done in batches[..position] {
+      best.is_unbeaten_in_batch(question, entrants, done)
+    }
 
     spec before = best
     best = best.after_batch(question, entrants, batches[position])
-    prove every done in batches[..position] { best.holds_off_batch(question, entrants, done) } by {
-      better_holds_off(best, before, question, entrants, done)
+    prove every done in batches[..position] {
+      best.is_unbeaten_in_batch(question, entrants, done)
+    } by {
+      better_score_is_unbeaten_too(best, before, question, entrants, done)
     }
   }
 
   prove every other in question.handovers {
-    best.holds_off(question, entrants, :handover(other))
+    best.is_unbeaten_among(question, entrants, :handover(other))
   } by {
     batches_cover(best, question, entrants, batches, other)
   }
@@ -60,12 +66,14 @@ fn best_for_two(question: Question, entrants: [Entrant]) -> Score {
 }
 
 fn Score.after_batch(take self, question: Question, entrants: [Entrant], batch: Batch) -> Score {
-  proved require suit_night(entrants, question) and @is_achieved(question, entrants)
+  proved require suit_night(entrants, question)
+    and @is_scored_with_some_handover(question, entrants)
   proved require batch.until <= entrants.size
-    and batch.ceiling.holds_for(question)
+    and batch.ceiling.bounds_every_plan(question)
     and question.handovers.has(batch.ceiling.handover)
-  claim result.is_achieved(question, entrants) and not @merit().outranks(result.merit())
-  claim result.holds_off_batch(question, entrants, batch)
+  claim result.is_scored_with_some_handover(question, entrants)
+    and not @merit().outranks(result.merit())
+  claim result.is_unbeaten_in_batch(question, entrants, batch)
 
   Batch { ceiling, from, until } = batch
   hopeful = entrants[from..until].filter(entrant => @loses_to(entrant, ceiling.fairness))

@@ -6,7 +6,7 @@ data Ceiling { handover: Size, fairness: Fairness }
 
 fn find_ceilings(question: Question) -> List<Ceiling> {
   claim every ceiling in result {
-    question.handovers.has(ceiling.handover) and ceiling.holds_for(question)
+    question.handovers.has(ceiling.handover) and ceiling.bounds_every_plan(question)
   }
 
   claim every handover in question.handovers {
@@ -19,7 +19,7 @@ fn find_ceilings(question: Question) -> List<Ceiling> {
     fairness: fairness_with(question, undisturbed, :handover(handover)),
   })
 
-  prove every ceiling in ceilings { ceiling.holds_for(question) } by {
+  prove every ceiling in ceilings { ceiling.bounds_every_plan(question) } by {
     holding_all_night_is_best(question, undisturbed, ceiling.handover)
   }
 

@@ -30,8 +30,8 @@ fn Score.loses_to(self, entrant: Entrant, fairness: Fairness) -> Bool {
 
 fn best_with(question: Question, entrants: [Entrant], staffing: Staffing) -> Score {
   require not entrants.is_empty()
-  claim result.is_earned(question, entrants, staffing)
-  claim result.holds_off(question, entrants, staffing)
+  claim result.is_scored_with(question, entrants, staffing)
+  claim result.is_unbeaten_among(question, entrants, staffing)
 
   results = parallel.map(entrants, entrant => fairness_with(question, entrant.plan, staffing))
   scores =
