@@ -93,6 +93,7 @@ pub fn calls_left(plan: Plan, night: Night) -> Figure {
 
   var calls = Nat.zero()
   for offset, weight in weights(night) {
+    // The calls counted so far are those that the definition leaves from the earlier quarter hours.
     invariant calls.value() == range_list(0, offset).sum(at => ways_left_at_end(night, plan, at))
 
     if plan.wait(offset) == (night.quarters.size - offset) * minutes_per_quarter {

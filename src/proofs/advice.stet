@@ -36,7 +36,6 @@ proof fn fairest_of_the_fairest(question: Question, rows: [Row], best: Size) {
   } by {
     rival = question.shift(other.plan)
     fairest_has_most_ways(rows[position].comparison, rival, question.handovers, question.goal)
-    prove standing_of(rows[position]).worse_off <= standing_of(rows[best]).worse_off
   }
 }
 
