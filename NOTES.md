@@ -7,7 +7,8 @@ None.
 1. An urgent call is never delayed to protect sleep.
 2. A routine call never waits beyond the stated limit, so no average hold exceeds it. Quiet hours
    never override the limit, and a command in which they would is refused.
-3. No routine call is put through inside the quiet hours, under any plan that's compared or searched.
+3. No routine call is put through inside the quiet hours, under any plan that's compared or
+   searched.
 4. No call is lost, or given to both physicians.
 5. Every chance, and each row's calls left at the end, is what you'd get by listing every night that
    could happen. Each physician's longest-rest chances total exactly one.
@@ -30,8 +31,8 @@ These are the ones that neither SPEC.md nor README.md gives.
 - Lengths of time are whole minutes, up to a day. A call takes at least one minute.
 - Rounds and handovers fall on the night's quarter hours, and each physician is on duty for at least
   one quarter hour.
-- `--quiet` is given once at most, and FROM is earlier in the night than TO. On a whole day, the time
-  when it starts and ends is the start as FROM, and the end as TO.
+- `--quiet` is given once at most, and FROM is earlier in the night than TO. On a whole day, the
+  time when it starts and ends is the start as FROM, and the end as TO.
 
 ### Rounds, handovers and quiet hours
 - A routine call in the quarter hour that begins with a round has missed it, and waits for the next.

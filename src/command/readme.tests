@@ -4,30 +4,28 @@ import ./harness { example_night, with_tool }
 
 const readme: [u8] = embed "../../README.md"
 
-test "the README's example prints what it shows" with scenarios {
-  set_time_limit(120s)
-  options =
-    "--urgent 30 --routine 5 --settle 15 --limit 180 --every 60 --every 120 --rounds 01:00,04:00"
-  with_tool(() => {
-    report = run_command("- {options}", input: example_night()).stdout
-    for line in report.lines()[..10] { expect readme.contains("{line}\n") }
-  })
+// What's inside each of the README's fenced blocks that starts with this text, after that text.
+fn blocks(start: Str) -> List<Text> {
+  readme.utf8_lossy().split_text("```").filter_map(block => "{try block.strip_prefix(start)}")
 }
 
-test "the README's search prints what it shows" with scenarios {
-  set_time_limit(120s)
-  options = "--urgent 30 --routine 5 --settle 15 --limit 180 --goal 300 --search 3"
-  with_tool(() => {
-    report = run_command("- {options}", input: example_night()).stdout
-    for line in report.lines()[..13] { expect readme.contains("{line}\n") }
-  })
+test "the README shows the start of the example night's file" {
+  [shown] = blocks("csv\n") else panic("the README shows one file")
+  expect example_night().starts_with(shown)
 }
 
-test "the README's quiet hours print what it shows" with scenarios {
+test "each of the README's commands prints what's shown after it" with scenarios {
   set_time_limit(120s)
-  options = "--urgent 30 --routine 5 --settle 15 --limit 360 --every 60 --quiet 00:30-04:30"
+  (commands, outputs) = (blocks("sh\ntmp/unbroken examples/ward.csv "), blocks("text\n"))
+
+  // The main example, the cautious figures, the search and the quiet hours, and none is cut short.
+  expect commands.size == 4 and outputs.map(shown => shown.lines().size) == [10, 5, 13, 9]
+
+  example = each(0..4)
+  options = commands[example].replace("\\\n", "")
+  shown = outputs[example].lines()
   with_tool(() => {
-    report = run_command("- {options}", input: example_night()).stdout
-    for line in report.lines()[..5] { expect readme.contains("{line}\n") }
+    report = run_command("- {options.trim()}", input: example_night()).stdout
+    expect report.lines().first_items(shown.size) == shown
   })
 }
