@@ -227,7 +227,8 @@ them, so only an urgent call or the handover can wake a physician then.
 and the plans are just those that you gave or their defaults, with "as they come" and any search's
 winners. Each plan does what its name says, apart from the changes for quiet hours above. Except for
 a search with no plan or too many, options are refused only if a time doesn't suit the night, a
-round is given inside the quiet hours, or a call could be held beyond `--limit`. The default rounds and handovers are never refused.
+round is given inside the quiet hours, or a call could be held beyond `--limit`. The default rounds
+and handovers are never refused.
 
 **The figures are exact until they're rounded.** Each chance is what you'd get by trying every way
 that the night can go, by the rules in src/definition.stet, and each physician's longest-rest
